@@ -1,0 +1,19 @@
+expect read("1") == units_per_mm
+expect read("0.125") == units_per_mm / 8
+expect read("1.5e-3") == read("0.0015000000")
+expect read("-0.0") == 0
+expect read("1000000") == max_amount
+
+test "what can't be held exactly is refused" {
+  text = each("", "rain", "NaN", "1,5", "-0.000001", "0.0000001", "1000000.000001", "1e30")
+  expect read(text) is none
+}
+
+expect show(0) == "0.000000"
+expect show(1) == "0.000001"
+expect show(units_per_mm * 5 / 2) == "2.500000"
+
+test "what's shown reads back as no less, and under a millionth more" (amount: Amount) {
+  back = read(show(amount)) else panic("it's a depth")
+  expect amount <= back < amount + units_per_millionth
+}
