@@ -1,0 +1,109 @@
+// Rounds one location's rain and snow, for all of its hours together.
+//
+// Each rule ties two values, and can be mended by raising one part or lowering the other. If rain
+// is the rising part, then an hour with less rain than the one before gets more, an hour with more
+// snow than the one after gets less, a total that's too small gets more rain, and one that's too
+// large gets less snow. Every such repair is forced. So repeating them either reaches a rounding
+// that keeps every rule, or shows that there's none in that direction, and never has to backtrack.
+import ./scales { Scale }
+
+// A location's running totals in units, with an item for each hour.
+pub data History { rain: List<Int>, snow: List<Int> }
+
+// Returns a rounding whose rain, snow and total are never more than `tolerance` from the exact
+// ones, or none if there's no such rounding.
+pub fn within(exact: History, scales: [Scale], tolerance: Int) -> History? {
+  require exact.rain.size == scales.size and exact.snow.size == scales.size
+
+  // Repairs from the far corner find the rounding with the most rain and the least snow.
+  var least_snow = List.filled(scales.size, 0), most_rain = scales.map(scale => scale.top)
+  toward_snow = Repairs { rising: exact.snow, falling: exact.rain, scales, tolerance }
+  if not toward_snow.settle(edit least_snow, edit most_rain) { return none }
+
+  // That one uses up the tolerance even where it needn't. So start again from the nearest values,
+  // and repair in the other direction, which at worst leads back to it.
+  var rain = nearest(exact.rain, scales), snow = nearest(exact.snow, scales)
+  for hour in 0..scales.size {
+    rain[hour] = min(rain[hour], most_rain[hour])
+    snow[hour] = max(snow[hour], least_snow[hour])
+  }
+
+  toward_rain = Repairs { rising: exact.rain, falling: exact.snow, scales, tolerance }
+  if not toward_rain.settle(edit rain, edit snow) { panic("repairs can't pass a valid rounding") }
+  History { rain, snow }
+}
+
+// Rounds one part to the nearest steps, as far as its later hours allow. It works backward, since
+// those have the coarser steps, and so the least choice.
+fn nearest(exact: [Int], scales: [Scale]) -> List<Int> {
+  var rounded = List.filled(scales.size, 0)
+  for hour in reverse 0..scales.size {
+    rounded[hour] = if hour + 1 == scales.size {
+      scales[hour].nearest(exact[hour])
+    } else if exact[hour] == exact[hour + 1] {
+      rounded[hour + 1]
+    } else {
+      min(scales[hour].nearest(exact[hour]), rounded[hour + 1])
+    }
+  }
+
+  rounded
+}
+
+// The exact totals of the part that repairs may only raise, and of the one they may only lower.
+type Repairs { rising: [Int], falling: [Int], scales: [Scale], tolerance: Int }
+
+// Raises `up` and lowers `down` until they keep every rule. Returns false if they can't.
+fn Repairs.settle(self, edit up: List<Int>, edit down: List<Int>) -> Bool {
+  hours = @scales.size
+
+  // Repairs spread both ways in time, so the sweeps take turns.
+  var is_forward = true
+  loop {
+    var is_settled = true
+    for turn in 0..hours {
+      hour = if is_forward { turn } else { hours - 1 - turn }
+      least = @least_up(up, down, hour)
+      if up[hour] < least {
+        up[hour] = @scales[hour].round_up(least)
+        is_settled = false
+      }
+
+      most = @most_down(up, down, hour)
+      if down[hour] > most {
+        down[hour] = @scales[hour].round_down(most)
+        is_settled = false
+      }
+
+      if up[hour] > @highest(@rising[hour]) or down[hour] < @lowest(@falling[hour]) { return false }
+    }
+
+    if is_settled { return true }
+    is_forward = not is_forward
+  }
+}
+
+// The least that the rising part can be in this hour, given the values around it.
+fn Repairs.least_up(self, up: [Int], down: [Int], hour: Int) -> Int {
+  total = @rising[hour] + @falling[hour]
+  var least = max(@lowest(@rising[hour]), total - @tolerance - down[hour])
+  if hour > 0 { least = max(least, up[hour - 1]) }
+  if hour + 1 < up.size and @rising[hour + 1] == @rising[hour] { least = max(least, up[hour + 1]) }
+  least
+}
+
+// The most that the falling part can be in this hour, given the values around it.
+fn Repairs.most_down(self, up: [Int], down: [Int], hour: Int) -> Int {
+  total = @rising[hour] + @falling[hour]
+  var most = min(@highest(@falling[hour]), min(total + @tolerance, @scales[hour].top) - up[hour])
+  if hour + 1 < down.size { most = min(most, down[hour + 1]) }
+  if hour > 0 and @falling[hour - 1] == @falling[hour] { most = min(most, down[hour - 1]) }
+  most
+}
+
+fn Repairs.lowest(self, exact: Int) -> Int { max(exact - @tolerance, 0) }
+
+// Where nothing has fallen yet, nothing may be added.
+fn Repairs.highest(self, exact: Int) -> Int {
+  if exact == 0 { min(@tolerance, 0) } else { exact + @tolerance }
+}

@@ -1,0 +1,114 @@
+// These tests use tiny units and three-bit codes, so that a model can try every rounding.
+const largest_code = 7
+
+fn scale_of(step: Int) -> Scale { Scale { step, top: step * largest_code } }
+
+type Fall = Int where 0 <= it <= 12
+
+// What falls in one hour. None makes dry hours common.
+data Weather { rain: Fall?, snow: Fall?, is_coarser: Bool }
+
+// Returns the running totals of the first few hours, and nested scales that reach them.
+fn forecast_of(weather: [Weather]) -> (History, List<Scale>) {
+  var exact = History { rain: [], snow: [] }, scales = List<Scale>()
+  var rain = 0, snow = 0, step = 1
+  for hour in weather.first_items(8) {
+    rain += hour.rain else 0
+    snow += hour.snow else 0
+    if hour.is_coarser { step *= 2 }
+    while step * largest_code < rain + snow { step *= 2 }
+    exact.rain.push(rain)
+    exact.snow.push(snow)
+    scales.push(scale_of(step))
+  }
+
+  (exact, scales)
+}
+
+// One hour of a rounding, and the worst error on the way to it.
+data Reached { rain: Int, snow: Int, worst: Int }
+
+fn is_allowed_fall(exact: [Int], hour: Int, rounded_fall: Int) -> Bool {
+  exact_fall = exact[hour] - if hour == 0 { 0 } else { exact[hour - 1] }
+  if exact_fall == 0 { rounded_fall == 0 } else { rounded_fall >= 0 }
+}
+
+// The model. Returns the least worst error of any rounding, by trying each pair of codes that
+// `is_tried` accepts in each hour. Returns none if those make no valid rounding.
+fn model_error(exact: History, scales: [Scale], is_tried: fn(Int, Int, Int) -> Bool) -> Int? {
+  var reached: List<Reached> = [Reached { rain: 0, snow: 0, worst: 0 }]
+  for hour, scale in scales {
+    var next = List<Reached>()
+    for rain_code in 0..=largest_code {
+      for snow_code in 0..=largest_code - rain_code {
+        rain = rain_code * scale.step
+        snow = snow_code * scale.step
+        if not is_tried(hour, rain, snow) { continue }
+        ways = reached.filter(before => {
+          is_allowed_fall(exact.rain, hour, rain - before.rain)
+            and is_allowed_fall(exact.snow, hour, snow - before.snow)
+        })
+
+        so_far = ways.map(way => way.worst).min() else continue
+        rain_error = rain - exact.rain[hour]
+        snow_error = snow - exact.snow[hour]
+        error = max(max(rain_error.abs(), snow_error.abs()), (rain_error + snow_error).abs())
+        next.push(Reached { rain, snow, worst: max(so_far, error) })
+      }
+    }
+
+    reached = next
+  }
+
+  reached.map(way => way.worst).min()
+}
+
+fn least_error(exact: History, scales: [Scale]) -> Int {
+  model_error(exact, scales, (_, _, _) => true) else panic("all zeros is a rounding")
+}
+
+// Returns none if `rounded` breaks a rule.
+fn error_if_valid(exact: History, scales: [Scale], rounded: History) -> Int? {
+  model_error(exact, scales, (hour, rain, snow) => {
+    rain == rounded.rain[hour] and snow == rounded.snow[hour]
+  })
+}
+
+test "a rounding is found exactly when the model has one" (weather: List<Weather>, slack: Fall) {
+  (exact, scales) = forecast_of(weather)
+  least = least_error(exact, scales)
+  if least > 0 { expect within(exact, scales, least - 1) is none }
+  for tolerance in [least, least + slack] {
+    rounded = within(exact, scales, tolerance) else panic("the model has a rounding")
+    expect error_if_valid(exact, scales, rounded) is some(error) and error <= tolerance
+  }
+}
+
+test "an early hour gives way to a later one that rounds down" {
+  exact = History { rain: [0, 0], snow: [10, 11] }
+  expect within(exact, [scale_of(2), scale_of(8)], 3) == History { rain: [0, 0], snow: [8, 8] }
+}
+
+test "a dry spell takes the step of its last hour" {
+  exact = History { rain: [1, 5, 5, 5], snow: [0, 0, 0, 0] }
+  scales = [1, 1, 2, 4].map(step => scale_of(step))
+  expect within(exact, scales, 1) == History { rain: [1, 4, 4, 4], snow: [0, 0, 0, 0] }
+}
+
+test "the parts don't both round up if that spoils their sum" {
+  exact = History { rain: [6], snow: [7] }
+  expect within(exact, [scale_of(10)], 7) == History { rain: [10], snow: [10] }
+  expect within(exact, [scale_of(10)], 6) == History { rain: [0], snow: [10] }
+  expect within(exact, [scale_of(10)], 5) is none
+}
+
+test "the parts don't both round up if their sum wouldn't fit" {
+  exact = History { rain: [35], snow: [35] }
+  expect within(exact, [scale_of(10)], 50) == History { rain: [40], snow: [30] }
+}
+
+test "a loose tolerance isn't used up" {
+  exact = History { rain: [3, 9, 17], snow: [1, 1, 12] }
+  scales = [1, 2, 8].map(step => scale_of(step))
+  expect within(exact, scales, 1000) == History { rain: [3, 10, 16], snow: [2, 2, 16] }
+}
