@@ -5,15 +5,41 @@
 // snow than the one after gets less, a total that's too small gets more rain, and one that's too
 // large gets less snow. Every such repair is forced. So repeating them either reaches a rounding
 // that keeps every rule, or shows that there's none in that direction, and never has to backtrack.
+import ./amounts { max_amount }
 import ./scales { Scale }
 
 // A location's running totals in units, with an item for each hour.
 pub data History { rain: List<Int>, snow: List<Int> }
 
+// Returns a rounding whose worst error is as small as any rounding's can be.
+pub fn closest(exact: History, scales: [Scale]) -> History {
+  require exact.rain.size == scales.size and exact.snow.size == scales.size
+
+  var best = within(exact, scales, 2 * max_amount) else panic("all zeros is a rounding")
+  loop {
+    // The first rounding is already close, so this seldom takes more than a few tries.
+    best = within(exact, scales, worst_error(exact, best) - 1) else return best
+  }
+}
+
+// Returns the largest error in any hour's rain, snow or total.
+pub fn worst_error(exact: History, rounded: History) -> Int {
+  var worst = 0
+  for hour in 0..exact.rain.size {
+    rain = rounded.rain[hour] - exact.rain[hour]
+    snow = rounded.snow[hour] - exact.snow[hour]
+    worst = max(max(worst, (rain + snow).abs()), max(rain.abs(), snow.abs()))
+  }
+
+  worst
+}
+
 // Returns a rounding whose rain, snow and total are never more than `tolerance` from the exact
 // ones, or none if there's no such rounding.
 pub fn within(exact: History, scales: [Scale], tolerance: Int) -> History? {
   require exact.rain.size == scales.size and exact.snow.size == scales.size
+
+  if tolerance < 0 { return none }
 
   // Repairs from the far corner find the rounding with the most rain and the least snow.
   var least_snow = List.filled(scales.size, 0), most_rain = scales.map(scale => scale.top)
@@ -105,5 +131,5 @@ fn Repairs.lowest(self, exact: Int) -> Int { max(exact - @tolerance, 0) }
 
 // Where nothing has fallen yet, nothing may be added.
 fn Repairs.highest(self, exact: Int) -> Int {
-  if exact == 0 { min(@tolerance, 0) } else { exact + @tolerance }
+  if exact == 0 { 0 } else { exact + @tolerance }
 }

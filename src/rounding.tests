@@ -77,11 +77,24 @@ fn error_if_valid(exact: History, scales: [Scale], rounded: History) -> Int? {
 test "a rounding is found exactly when the model has one" (weather: List<Weather>, slack: Fall) {
   (exact, scales) = forecast_of(weather)
   least = least_error(exact, scales)
-  if least > 0 { expect within(exact, scales, least - 1) is none }
+  expect within(exact, scales, least - 1) is none
   for tolerance in [least, least + slack] {
     rounded = within(exact, scales, tolerance) else panic("the model has a rounding")
     expect error_if_valid(exact, scales, rounded) is some(error) and error <= tolerance
   }
+}
+
+test "the closest rounding is as close as the model's best" (weather: List<Weather>) {
+  (exact, scales) = forecast_of(weather)
+  rounded = closest(exact, scales)
+  expect error_if_valid(exact, scales, rounded) == least_error(exact, scales)
+  expect worst_error(exact, rounded) == least_error(exact, scales)
+}
+
+test "rain that has stopped is rounded with an eye on the snow that follows" {
+  // Rounding the rain up to 20 would suit the first hour, but put the last total 16 too high.
+  exact = History { rain: [11, 11], snow: [0, 13] }
+  expect closest(exact, [scale_of(4), scale_of(20)]) == History { rain: [0, 0], snow: [0, 20] }
 }
 
 test "an early hour gives way to a later one that rounds down" {
