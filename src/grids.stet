@@ -8,6 +8,8 @@ pub data Grid { hour: Int, depths: List<Amount> }
 // There's at least one grid. All have the same shape, the hours increase, and no total decreases.
 pub type Series { pub readonly columns: Size, pub readonly grids: List<Grid> }
 
+pub fn Series.into_grids(take self) -> List<Grid> { take @grids }
+
 pub data Invalid { message: Text }
 
 // Takes a line at a time, since a forecast's text can be larger than its numbers.

@@ -1,0 +1,60 @@
+// A forecast's exact running totals of rain and snow.
+import ./amounts { Amount }
+import ./grids { Invalid, Series }
+import ./rounding { History }
+import ./scales { Total }
+
+pub type Field = rain | snow | total
+
+// The lists have an item for each location, a row after another.
+pub data Hour { number: Int, rain: List<Amount>, snow: List<Amount> }
+
+pub type Forecast {
+  pub readonly columns: Size,
+  pub readonly locations: Size,
+  pub readonly hours: List<Hour>,
+}
+
+// Fails unless the two have the same hours and shape.
+pub fn Forecast.new(take rain: Series, take snow: Series) -> Forecast {
+  if rain.grids.map(grid => grid.hour) != snow.grids.map(grid => grid.hour) {
+    fail Invalid { message: "the rain and the snow aren't for the same hours" }
+  }
+
+  columns = rain.columns
+  locations = rain.grids[0].depths.size
+  if snow.columns != columns or snow.grids[0].depths.size != locations {
+    fail Invalid { message: "the rain and the snow don't have the same rows and columns" }
+  }
+
+  var hours = List<Hour>()
+  for grid in rain.into_grids() {
+    hours.push(Hour { number: grid.hour, rain: grid.depths, snow: [] })
+  }
+
+  for at, grid in snow.into_grids() { hours[at].snow = grid.depths }
+  Forecast { columns, locations, hours }
+}
+
+pub fn Forecast.rows(self) -> Int { @locations / @columns }
+
+pub fn Forecast.history(self, location: Int) -> History {
+  History {
+    rain: @hours.map(hour => hour.rain[location]),
+    snow: @hours.map(hour => hour.snow[location]),
+  }
+}
+
+pub fn Hour.depth(self, field: Field, location: Int) -> Total {
+  match field {
+    :rain => @rain[location]
+    :snow => @snow[location]
+    :total => @rain[location] + @snow[location]
+  }
+}
+
+pub fn Hour.wettest(self, field: Field) -> Total {
+  var wettest: Total = 0
+  for location in 0..@rain.size { wettest = max(wettest, @depth(field, location)) }
+  wettest
+}
