@@ -3,6 +3,7 @@ import cli
 import io
 import system
 import ./amounts { Amount }
+import ./comparison
 import ./forecast { Forecast }
 import ./grids
 import ./output
@@ -90,6 +91,12 @@ fn run(options: Options) {
   }
 
   save(options.out.path(), forecast, packed)
+  io.write_stdout(comparison.report(forecast, packed)) catch e {
+    fail Failure {
+      cause: :write_failed,
+      message: "the grids were written, but not the report: {e}",
+    }
+  }
 }
 
 fn main() -> u8 {

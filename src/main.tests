@@ -1,6 +1,7 @@
 // These tests run the real main on a simulated machine.
 import server/scenarios {
-  CommandResult, check_all_or_nothing, check_concurrent, read_file, run_command, write_file,
+  CommandResult, check_all_or_nothing, check_concurrent, read_file, run_command, start_command,
+  write_file,
 }
 
 const rain = "hour 1\n0 3\n1.2 0\nhour 2\n0 13\n1.2 0\n"
@@ -35,6 +36,21 @@ const packed = """
 
   """
 
+const report = """
+  Packed 2 grids of 2 x 2 in 3 bits. Errors are in mm.
+
+  field  rounding     worst error  mean error  negative hours  dry hours changed
+  rain   together        1.000000    0.325000               0                  0
+  rain   independent     1.000000    0.250000               0                  1
+  snow   together        0.800000    0.237500               0                  0
+  snow   independent     0.050000    0.009375               0                  0
+  total  together        0.800000    0.362500               0                  0
+  total  independent     0.800000    0.225000               1                  1
+
+  Cells where rain + snow isn't the total: 0 together, 2 independent.
+
+  """
+
 fn with_tool(scene: fn()) {
   scenarios.run(main, autostart: false, files: [("rain", rain), ("snow", snow)], scene)
 }
@@ -43,9 +59,10 @@ fn failure(exit_code: u8, message: Str) -> CommandResult {
   CommandResult { exit_code, stderr: "rainpack: {message}\n" }
 }
 
-test "it writes the integer grids" with scenarios {
+test "it writes the integer grids, and compares their errors" with scenarios {
   with_tool(() => {
-    expect run_command("rain snow --bits 3 --max-error 1 --out out") == CommandResult {}
+    expect run_command("rain snow --bits 3 --max-error 1 --out out")
+      == CommandResult { stdout: report }
     expect read_file("out") == packed
   })
 }
@@ -97,6 +114,15 @@ test "output that can't be saved is reported" with scenarios {
   with_tool(() => {
     expect run_command("rain snow -b 3 -e 1 -o nowhere/out")
       == failure(3, "nowhere/out: no such file or folder")
+  })
+}
+
+test "a report that's lost doesn't lose the grids" with scenarios {
+  with_tool(() => {
+    process = start_command("rain snow -b 3 -e 1 -o out")
+    process.close_output()
+    expect process.wait_for_exit(1m) == 3
+    expect read_file("out") == packed
   })
 }
 
