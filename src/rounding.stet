@@ -16,10 +16,21 @@ pub fn closest(exact: History, scales: [Scale]) -> History {
   require exact.rain.size == scales.size and exact.snow.size == scales.size
 
   var best = within(exact, scales, 2 * max_amount) else panic("all zeros is a rounding")
-  loop {
-    // The first rounding is already close, so this seldom takes more than a few tries.
-    best = within(exact, scales, worst_error(exact, best) - 1) else return best
+  var error = worst_error(exact, best), too_small = -1, tries = 0
+  while too_small + 1 < error {
+    // The first rounding is often the best or next to it, so most tries ask for any gain at all.
+    // The others halve the range, which limits the number of tries.
+    tries += 1
+    tolerance = if tries % 4 == 0 { too_small + (error - too_small) / 2 } else { error - 1 }
+    if within(exact, scales, tolerance) is some(better) {
+      best = better
+      error = worst_error(exact, best)
+    } else {
+      too_small = tolerance
+    }
   }
+
+  best
 }
 
 // Returns the largest error in any hour's rain, snow or total.
@@ -42,49 +53,50 @@ pub fn within(exact: History, scales: [Scale], tolerance: Int) -> History? {
   if tolerance < 0 { return none }
 
   // Repairs from the far corner find the rounding with the most rain and the least snow.
-  var least_snow = List.filled(scales.size, 0), most_rain = scales.map(scale => scale.top)
-  toward_snow = Repairs { rising: exact.snow, falling: exact.rain, scales, tolerance }
+  zeros = List.filled(scales.size, 0)
+  var least_snow = copy zeros, most_rain = scales.map(scale => scale.top)
+  toward_snow = Repairs { rising: exact.snow, falling: exact.rain, aim: zeros, scales, tolerance }
   if not toward_snow.settle(edit least_snow, edit most_rain) { return none }
 
-  // That one uses up the tolerance even where it needn't. So start again from the nearest values,
-  // and repair in the other direction, which at worst leads back to it.
-  var rain = nearest(exact.rain, scales), snow = nearest(exact.snow, scales)
+  // That one uses up the tolerance even where it needn't. So aim for the nearest values, and repair
+  // in the other direction, which at worst leads back to it.
+  var aim = nearest(exact.rain, scales), snow = nearest(exact.snow, scales)
   for hour in 0..scales.size {
-    rain[hour] = min(rain[hour], most_rain[hour])
+    aim[hour] = min(aim[hour], most_rain[hour])
     snow[hour] = max(snow[hour], least_snow[hour])
   }
 
-  toward_rain = Repairs { rising: exact.rain, falling: exact.snow, scales, tolerance }
+  var rain = copy zeros
+  toward_rain = Repairs { rising: exact.rain, falling: exact.snow, aim, scales, tolerance }
   if not toward_rain.settle(edit rain, edit snow) { panic("repairs can't pass a valid rounding") }
   History { rain, snow }
 }
 
-// Rounds one part to the nearest steps, as far as its later hours allow. It works backward, since
-// those have the coarser steps, and so the least choice.
+// Rounds one part to the nearest steps. A dry spell takes the step of its last hour, the coarsest.
 fn nearest(exact: [Int], scales: [Scale]) -> List<Int> {
   var rounded = List.filled(scales.size, 0)
   for hour in reverse 0..scales.size {
-    rounded[hour] = if hour + 1 == scales.size {
-      scales[hour].nearest(exact[hour])
-    } else if exact[hour] == exact[hour + 1] {
-      rounded[hour + 1]
-    } else {
-      min(scales[hour].nearest(exact[hour]), rounded[hour + 1])
-    }
+    is_next_dry = hour + 1 < scales.size and exact[hour + 1] == exact[hour]
+    rounded[hour] = if is_next_dry { rounded[hour + 1] } else { scales[hour].nearest(exact[hour]) }
   }
 
   rounded
 }
 
-// The exact totals of the part that repairs may only raise, and of the one they may only lower.
-type Repairs { rising: [Int], falling: [Int], scales: [Scale], tolerance: Int }
+type Repairs {
+  rising: [Int],   // the exact totals of the part that repairs may only raise
+  falling: [Int],  // the exact totals of the part that they may only lower
+  aim: [Int],      // the rising part goes up to this, as far as the hour after it allows
+  scales: [Scale],
+  tolerance: Int,
+}
 
 // Raises `up` and lowers `down` until they keep every rule. Returns false if they can't.
 fn Repairs.settle(self, edit up: List<Int>, edit down: List<Int>) -> Bool {
   hours = @scales.size
 
   // Repairs spread both ways in time, so the sweeps take turns.
-  var is_forward = true
+  var is_forward = false
   loop {
     var is_settled = true
     for turn in 0..hours {
@@ -109,13 +121,14 @@ fn Repairs.settle(self, edit up: List<Int>, edit down: List<Int>) -> Bool {
   }
 }
 
-// The least that the rising part can be in this hour, given the values around it.
+// The least that the rising part should be in this hour, given the values around it.
 fn Repairs.least_up(self, up: [Int], down: [Int], hour: Int) -> Int {
   total = @rising[hour] + @falling[hour]
   var least = max(@lowest(@rising[hour]), total - @tolerance - down[hour])
   if hour > 0 { least = max(least, up[hour - 1]) }
-  if hour + 1 < up.size and @rising[hour + 1] == @rising[hour] { least = max(least, up[hour + 1]) }
-  least
+  if hour + 1 == up.size { return max(least, @aim[hour]) }
+  is_next_dry = @rising[hour + 1] == @rising[hour]
+  max(least, if is_next_dry { up[hour + 1] } else { min(@aim[hour], up[hour + 1]) })
 }
 
 // The most that the falling part can be in this hour, given the values around it.

@@ -125,3 +125,24 @@ test "a loose tolerance isn't used up" {
   scales = [1, 2, 8].map(step => scale_of(step))
   expect within(exact, scales, 1000) == History { rain: [3, 10, 16], snow: [2, 2, 16] }
 }
+
+test "an early hour stops giving way when the later one is rounded up after all" {
+  // The steps are far apart, so a search that gained one fine step at a time would never end.
+  coarse = 100_000_000_000
+  exact = History {
+    rain: [45, 46].map(percent => percent * coarse / 100),
+    snow: [44, 45].map(percent => percent * coarse / 100),
+  }
+
+  scales = [Scale { step: 1, top: coarse }, scale_of(coarse)]
+  expect closest(exact, scales) == History { rain: [exact.rain[0], coarse], snow: [0, 0] }
+}
+
+test "a long history whose hours can each be improved a little takes few tries" {
+  // In each hour both parts are nearest to rounding down, and their sum is a little further off.
+  (hours, step) = (20_000, 1_000_000)
+  depths = List.filled_by(hours, hour => 2 * hour * step + 400_000 + hour)
+  exact = History { rain: depths, snow: depths }
+  scales = List.filled(hours, Scale { step, top: 4 * hours * step })
+  expect worst_error(exact, closest(exact, scales)) == 600_000
+}
