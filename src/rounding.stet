@@ -5,6 +5,8 @@
 // snow than the one after gets less, a total that's too small gets more rain, and one that's too
 // large gets less snow. Every such repair is forced. So repeating them either reaches a rounding
 // that keeps every rule, or shows that there's none in that direction, and never has to backtrack.
+part rounding_rules, rounding_proof
+
 import ./amounts { max_amount }
 import ./scales { Scale }
 
@@ -14,10 +16,21 @@ pub data History { rain: List<Int>, snow: List<Int> }
 // Returns a rounding whose worst error is as small as any rounding's can be.
 pub fn closest(exact: History, scales: [Scale]) -> History {
   require exact.rain.size == scales.size and exact.snow.size == scales.size
+  claim exact.rounds_to(result, scales, worst_error(exact, result))
+  claim every other: History, tolerance: Int {
+    if 0 <= tolerance < worst_error(exact, result) { not exact.rounds_to(other, scales, tolerance) }
+  }
 
   var best = within(exact, scales, 2 * max_amount) else panic("all zeros is a rounding")
   var error = worst_error(exact, best), too_small = -1, tries = 0
   while too_small + 1 < error {
+    invariant too_small >= -1
+      and error == worst_error(exact, best)
+      and exact.rounds_to(best, scales, error)
+    invariant every other: History, allowed: Int {
+      if 0 <= allowed <= too_small { not exact.rounds_to(other, scales, allowed) }
+    }
+
     // The first rounding is often the best or next to it, so most tries ask for any gain at all.
     // The others halve the range, which limits the number of tries.
     tries += 1
@@ -35,8 +48,18 @@ pub fn closest(exact: History, scales: [Scale]) -> History {
 
 // Returns the largest error in any hour's rain, snow or total.
 pub fn worst_error(exact: History, rounded: History) -> Int {
+  proved require exact.snow.size == exact.rain.size
+    and rounded.rain.size == exact.rain.size
+    and rounded.snow.size == exact.rain.size
+  claim result >= 0
+  claim every hour in 0..exact.rain.size { error_at(exact, rounded, hour) <= result }
+  claim result == 0 or any hour in 0..exact.rain.size { error_at(exact, rounded, hour) == result }
+
   var worst = 0
   for hour in 0..exact.rain.size {
+    invariant worst >= 0 and every at in 0..hour { error_at(exact, rounded, at) <= worst }
+    invariant worst == 0 or any at in 0..hour { error_at(exact, rounded, at) == worst }
+
     rain = rounded.rain[hour] - exact.rain[hour]
     snow = rounded.snow[hour] - exact.snow[hour]
     worst = max(max(worst, (rain + snow).abs()), max(rain.abs(), snow.abs()))
@@ -49,6 +72,10 @@ pub fn worst_error(exact: History, rounded: History) -> Int {
 // ones, or none if there's no such rounding.
 pub fn within(exact: History, scales: [Scale], tolerance: Int) -> History? {
   require exact.rain.size == scales.size and exact.snow.size == scales.size
+  claim if result is some(rounded) { exact.rounds_to(rounded, scales, tolerance) }
+  claim if result is none and tolerance >= 0 {
+    every other: History { not exact.rounds_to(other, scales, tolerance) }
+  }
 
   if tolerance < 0 { return none }
 
@@ -56,28 +83,47 @@ pub fn within(exact: History, scales: [Scale], tolerance: Int) -> History? {
   zeros = List.filled(scales.size, 0)
   var least_snow = copy zeros, most_rain = scales.map(scale => scale.top)
   toward_snow = Repairs { rising: exact.snow, falling: exact.rain, aim: zeros, scales, tolerance }
+  spec tops = most_rain
+  prove every other: History {
+    if exact.rounds_to(other, scales, tolerance) {
+      is_rounding(exact.snow, exact.rain, scales, tolerance, other.snow, other.rain)
+        and is_below(zeros, other.snow)
+        and is_below(other.rain, tops)
+    }
+  }
+
   if not toward_snow.settle(edit least_snow, edit most_rain) { return none }
 
   // That one uses up the tolerance even where it needn't. So aim for the nearest values, and repair
   // in the other direction, which at worst leads back to it.
   var aim = nearest(exact.rain, scales), snow = nearest(exact.snow, scales)
   for hour in 0..scales.size {
+    invariant aim.size == scales.size and on_steps(scales, snow)
+    invariant every at in 0..hour { aim[at] <= most_rain[at] and snow[at] >= least_snow[at] }
+
     aim[hour] = min(aim[hour], most_rain[hour])
     snow[hour] = max(snow[hour], least_snow[hour])
   }
 
   var rain = copy zeros
   toward_rain = Repairs { rising: exact.rain, falling: exact.snow, aim, scales, tolerance }
-  if not toward_rain.settle(edit rain, edit snow) { panic("repairs can't pass a valid rounding") }
+  prove is_rounding(exact.rain, exact.snow, scales, tolerance, most_rain, least_snow)
+  prove is_below(aim, most_rain) and is_below(rain, most_rain) and is_below(least_snow, snow)
+  _is_settled = toward_rain.settle(edit rain, edit snow)
+  prove _is_settled  // Repairs can't pass a valid rounding, and the first one is in their way.
   History { rain, snow }
 }
 
 // Rounds one part to the nearest steps. A dry spell takes the step of its last hour, the coarsest.
 fn nearest(exact: [Int], scales: [Scale]) -> List<Int> {
+  claim on_steps(scales, result)
+
   var rounded = List.filled(scales.size, 0)
   for hour in reverse 0..scales.size {
+    invariant on_steps(scales, rounded)
+
     is_next_dry = hour + 1 < scales.size and exact[hour + 1] == exact[hour]
-    rounded[hour] = if is_next_dry { rounded[hour + 1] } else { scales[hour].nearest(exact[hour]) }
+    rounded[hour] = scales[hour].nearest(if is_next_dry { rounded[hour + 1] } else { exact[hour] })
   }
 
   rounded
@@ -93,13 +139,45 @@ type Repairs {
 
 // Raises `up` and lowers `down` until they keep every rule. Returns false if they can't.
 fn Repairs.settle(self, edit up: List<Int>, edit down: List<Int>) -> Bool {
+  proved require @rising.size == @scales.size
+    and @falling.size == @scales.size
+    and @aim.size == @scales.size
+    and @tolerance >= 0
+  proved require on_steps(@scales, up) and on_steps(@scales, down)
+  claim if result {
+    is_rounding(@rising, @falling, @scales, @tolerance, up, down)
+  }
+
+  // Repairs never step over a valid rounding, so if one lies ahead, they succeed.
+  claim every a: List<Int>, b: List<Int> {
+    if @lies_ahead(old up, old down, a, b) { result }
+  }
+
   hours = @scales.size
 
   // Repairs spread both ways in time, so the sweeps take turns.
   var is_forward = false
   loop {
+    invariant on_steps(@scales, up) and on_steps(@scales, down)
+    invariant every a: List<Int>, b: List<Int> {
+      if @lies_ahead(old up, old down, a, b) { is_below(up, a) and is_below(b, down) }
+    }
+
     var is_settled = true
     for turn in 0..hours {
+      invariant on_steps(@scales, up) and on_steps(@scales, down)
+      invariant every a: List<Int>, b: List<Int> {
+        if @lies_ahead(old up, old down, a, b) { is_below(up, a) and is_below(b, down) }
+      }
+
+      invariant if is_settled {
+        every hour in 0..hours {
+          if (if is_forward { hour < turn } else { hour >= hours - turn }) {
+            @is_settled_at(up, down, hour)
+          }
+        }
+      }
+
       hour = if is_forward { turn } else { hours - 1 - turn }
       least = @least_up(up, down, hour)
       if up[hour] < least {

@@ -19,10 +19,12 @@ pub type Step = Int where 1 <= it <= 4 * max_amount
 pub data Scale {
   step: Step,
   top: Int,  // the depth of the largest code
-}
+} where top % step == 0
 
 // Returns the finest scale that reaches `wettest`.
 pub fn fitting(wettest: Total, bits: Bits) -> Scale {
+  claim result.top == ((1 << bits) - 1) * result.step and result.top >= wettest
+
   largest_code = (1 << bits) - 1
   var step = finest_step
   while largest_code * step < wettest { step *= 2 }
@@ -30,11 +32,31 @@ pub fn fitting(wettest: Total, bits: Bits) -> Scale {
 }
 
 // Returns the multiple of the step that's nearest to `depth`, and the larger one in a tie.
-pub fn Scale.nearest(self, depth: Int) -> Int { @round_down(depth + @step / 2) }
+pub fn Scale.nearest(self, depth: Int) -> Int {
+  claim @is_whole_steps(result)
 
-pub fn Scale.round_down(self, depth: Int) -> Int { depth.floor_div(@step) * @step }
+  @round_down(depth + @step / 2)
+}
 
-pub fn Scale.round_up(self, depth: Int) -> Int { depth.round_up(@step) }
+pub fn Scale.round_down(self, depth: Int) -> Int {
+  claim @is_whole_steps(result) and result <= depth
+  claim every other: Int {
+    if @is_whole_steps(other) and other <= depth { other <= result }
+  }
+
+  depth.floor_div(@step) * @step
+}
+
+pub fn Scale.round_up(self, depth: Int) -> Int {
+  claim @is_whole_steps(result) and result >= depth
+  claim every other: Int {
+    if @is_whole_steps(other) and other >= depth { other >= result }
+  }
+
+  depth.round_up(@step)
+}
+
+pub spec fn Scale.is_whole_steps(self, depth: Int) -> Bool { depth % @step == 0 }
 
 // Formats the step in millimetres, with every digit that it has.
 pub fn Scale.step_text(self) -> Text {
