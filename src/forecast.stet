@@ -13,7 +13,7 @@ pub type Forecast {
   pub readonly columns: Size,
   pub readonly locations: Size,
   pub readonly hours: List<Hour>,
-}
+} where every hour in hours { hour.rain.size == locations and hour.snow.size == locations }
 
 // Fails unless the two have the same hours and shape.
 pub fn Forecast.new(take rain: Series, take snow: Series) -> Forecast {
@@ -39,6 +39,12 @@ pub fn Forecast.new(take rain: Series, take snow: Series) -> Forecast {
 pub fn Forecast.rows(self) -> Int { @locations / @columns }
 
 pub fn Forecast.history(self, location: Int) -> History {
+  require 0 <= location < @locations
+  claim result.rain.size == @hours.size and result.snow.size == @hours.size
+  claim every at, hour in @hours {
+    result.rain[at] == hour.rain[location] and result.snow[at] == hour.snow[location]
+  }
+
   History {
     rain: @hours.map(hour => hour.rain[location]),
     snow: @hours.map(hour => hour.snow[location]),

@@ -1,14 +1,23 @@
 // Turns a whole forecast into codes, or refuses to.
+part packing_proof
+
 import parallel
 import ./amounts { Amount }
 import ./forecast { Field, Forecast }
-import ./rounding
+import ./promises
+import ./rounding { History }
 import ./scales { Bits, Scale }
 
 // One location's codes for one hour. The total's code isn't stored, so it can't disagree.
 pub data Cell { rain: u32, snow: u32 }
 
 pub fn Cell.code(self, field: Field) -> Int {
+  claim result == match field {
+    :rain => Int(@rain)
+    :snow => Int(@snow)
+    :total => Int(@rain) + Int(@snow)
+  }
+
   match field {
     :rain => Int(@rain)
     :snow => Int(@snow)
@@ -27,6 +36,21 @@ pub data OverLimit { least_error: Int, location: Int }
 
 // The limit only decides whether this fails. The codes are as close as they can be in any case.
 pub fn pack(forecast: Forecast, bits: Bits, limit: Amount) -> Packing {
+  claim if succeeds {
+    result.bits == bits and promises.are_kept(forecast, result, limit)
+  }
+
+  // It only refuses if no rounding on its scales could meet the limit.
+  claim if fails OverLimit { least_error, location } {
+    0 <= location < forecast.locations
+      and least_error > limit
+      and every other: History, tolerance: Int {
+        if 0 <= tolerance < least_error {
+          not forecast.history(location).rounds_to(other, scales_for(forecast, bits), tolerance)
+        }
+      }
+  }
+
   scales = scales_for(forecast, bits)
   tracks = parallel.filled_by(forecast.locations, location => track(forecast, scales, location))
   if tracks.find_max_by(track => track.worst_error) is some(location)
@@ -34,15 +58,36 @@ pub fn pack(forecast: Forecast, bits: Bits, limit: Amount) -> Packing {
     fail OverLimit { least_error: tracks[location].worst_error, location }
   }
 
-  Packing { bits, scales, tracks }
+  packing = Packing { bits, scales, tracks }
+  prove every location in 0..forecast.locations {
+    every hour in 0..forecast.hours.size {
+      promises.are_kept_at(forecast, packing, limit, location, hour)
+    }
+  } by {
+    keeps_promises(forecast, forecast.history(location), packing, limit, location)
+  }
+
+  packing
 }
 
 // Rain, snow and their total share each hour's scale, so that their codes add up.
 fn scales_for(forecast: Forecast, bits: Bits) -> List<Scale> {
+  claim result.size == forecast.hours.size
+  claim every scale in result { scale.top == ((1 << bits) - 1) * scale.step }
+
   parallel.map(forecast.hours, hour => scales.fitting(hour.wettest(:total), bits))
 }
 
 fn track(forecast: Forecast, scales: [Scale], location: Int) -> Track {
+  require 0 <= location < forecast.locations and scales.size == forecast.hours.size
+  claim result.cells.size == scales.size
+  claim is_track_of(forecast.history(location), scales, result)
+  claim every other: History, tolerance: Int {
+    if 0 <= tolerance < result.worst_error {
+      not forecast.history(location).rounds_to(other, scales, tolerance)
+    }
+  }
+
   exact = forecast.history(location)
   rounded = rounding.closest(exact, scales)
   cells = List.filled_by(scales.size, hour => {

@@ -1,0 +1,71 @@
+// Why the rules of a rounding give the user's promises.
+part of packing
+
+spec fn is_track_of(exact: History, scales: [Scale], track: Track) -> Bool {
+  track.cells.size == scales.size
+    and rounding.is_rounding(
+      exact.rain,
+      exact.snow,
+      scales,
+      track.worst_error,
+      rain_of(track, scales),
+      snow_of(track, scales),
+    )
+}
+
+spec fn rain_of(track: Track, scales: [Scale]) -> [Int] {
+  range_list(0, min(track.cells.size, scales.size))
+    .map(hour => Int(track.cells[hour].rain) * scales[hour].step)
+}
+
+spec fn snow_of(track: Track, scales: [Scale]) -> [Int] {
+  range_list(0, min(track.cells.size, scales.size))
+    .map(hour => Int(track.cells[hour].snow) * scales[hour].step)
+}
+
+proof fn keeps_promises(
+  forecast: Forecast,
+  exact: History,
+  packing: Packing,
+  limit: Int,
+  location: Int,
+) {
+  require 0 <= location < forecast.locations and location < packing.tracks.size
+  require packing.scales.size == forecast.hours.size
+  require every scale in packing.scales { scale.top == ((1 << packing.bits) - 1) * scale.step }
+  require is_track_of(exact, packing.scales, packing.tracks[location])
+  require packing.tracks[location].worst_error <= limit
+  require every at, hour in forecast.hours {
+    exact.rain[at] == hour.rain[location] and exact.snow[at] == hour.snow[location]
+  }
+
+  claim every hour in 0..packing.scales.size {
+    promises.are_kept_at(forecast, packing, limit, location, hour)
+  }
+
+  rain = rain_of(packing.tracks[location], packing.scales)
+  snow = snow_of(packing.tracks[location], packing.scales)
+  prove every hour in 0..packing.scales.size {
+    promises.decoded(packing, location, hour) == (rain[hour], snow[hour])
+  }
+
+  prove every hour in 0..packing.scales.size {
+    promises.exact(forecast, location, hour) == (exact.rain[hour], exact.snow[hour])
+  }
+
+  prove every hour in 0..packing.scales.size {
+    promises.are_kept_at(forecast, packing, limit, location, hour)
+  } by {
+    (rain_code, snow_code) = promises.codes(packing, location, hour)
+    prove rain[hour] + snow[hour] <= packing.scales[hour].top
+    codes_fit(rain_code, snow_code, packing.scales[hour].step, (1 << packing.bits) - 1)
+    prove rounding.follows_at(exact.rain, rain, hour)
+      and rounding.follows_at(exact.snow, snow, hour)
+    cases hour == 0
+  }
+}
+
+proof fn codes_fit(rain: Int, snow: Int, step: Int, largest: Int) {
+  require step > 0 and rain * step + snow * step <= largest * step
+  claim rain + snow <= largest
+}

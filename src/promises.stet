@@ -1,0 +1,55 @@
+// What a user can rely on, stated about the codes that are written. Only claims use these.
+import ./forecast { Forecast }
+import ./packing { Packing }
+
+pub spec fn are_kept(forecast: Forecast, packing: Packing, limit: Int) -> Bool {
+  packing.scales.size == forecast.hours.size
+    and packing.tracks.size == forecast.locations
+    and every location in 0..forecast.locations {
+      packing.tracks[location].cells.size == forecast.hours.size
+        and every hour in 0..forecast.hours.size {
+          are_kept_at(forecast, packing, limit, location, hour)
+        }
+    }
+}
+
+pub spec fn are_kept_at(
+  forecast: Forecast,
+  packing: Packing,
+  limit: Int,
+  location: Int,
+  hour: Int,
+) -> Bool {
+  (exact_rain, exact_snow) = exact(forecast, location, hour)
+  (exact_rain_before, exact_snow_before) = exact(forecast, location, hour - 1)
+  (rain_code, snow_code) = codes(packing, location, hour)
+  (rain, snow) = decoded(packing, location, hour)
+  (rain_before, snow_before) = decoded(packing, location, hour - 1)
+
+  never_decreases = rain >= rain_before and snow >= snow_before
+  stays_dry = (exact_rain != exact_rain_before or rain == rain_before)
+    and (exact_snow != exact_snow_before or snow == snow_before)
+  fits = rain_code + snow_code < 1 << packing.bits
+  is_close = -limit <= rain - exact_rain <= limit
+    and -limit <= snow - exact_snow <= limit
+    and -limit <= rain + snow - (exact_rain + exact_snow) <= limit
+  never_decreases and stays_dry and fits and is_close
+}
+
+// These return rain and snow, which are both 0 before the first hour.
+pub spec fn exact(forecast: Forecast, location: Int, hour: Int) -> (Int, Int) {
+  if not (0 <= hour < forecast.hours.size and 0 <= location < forecast.locations) { return (0, 0) }
+  (forecast.hours[hour].rain[location], forecast.hours[hour].snow[location])
+}
+
+pub spec fn codes(packing: Packing, location: Int, hour: Int) -> (Int, Int) {
+  track = packing.tracks.get(location) else return (0, 0)
+  cell = track.cells.get(hour) else return (0, 0)
+  (Int(cell.rain), Int(cell.snow))
+}
+
+pub spec fn decoded(packing: Packing, location: Int, hour: Int) -> (Int, Int) {
+  scale = packing.scales.get(hour) else return (0, 0)
+  (rain, snow) = codes(packing, location, hour)
+  (rain * scale.step, snow * scale.step)
+}
