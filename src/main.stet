@@ -8,6 +8,7 @@ import ./forecast { Forecast }
 import ./grids
 import ./output
 import ./packing { OverLimit, Packing }
+import ./promises
 import ./scales { Bits }
 
 // Rounds running totals of rain and snow to small integers that never decode to negative rain.
@@ -82,6 +83,16 @@ fn save(out: Path, forecast: Forecast, packing: Packing) {
 }
 
 fn run(options: Options) {
+  // Nothing is saved unless it keeps every promise, within the budget and the limit that were
+  // given.
+  claim before save(_, saved_forecast, saved) {
+    saved.bits == options.bits
+      and amounts.read(options.max_error) is some(max_error)
+      and promises.are_kept(saved_forecast, saved, max_error)
+  }
+
+  claim never uses files except [io.reader, io.Reader.each_line, io.is_same_file, save]
+
   limit =
     amounts.read(options.max_error) else fail bad_input("--max-error: expected {amounts.expected}")
   check_out_is_no_input(options)
@@ -100,6 +111,8 @@ fn run(options: Options) {
 }
 
 fn main() -> u8 {
+  claim never uses files except [run]
+
   options = cli.read<Options>("rainpack") catch e { return cli.report(e) }
   run(options) catch failure {
     return io.report(failure.cause.exit_code, "rainpack: {system.unquoted_line(failure.message)}")
