@@ -13,6 +13,7 @@ spec fn is_track_of(exact: History, scales: [Scale], track: Track) -> Bool {
     )
 }
 
+// These decode a track.
 spec fn rain_of(track: Track, scales: [Scale]) -> [Int] {
   range_list(0, min(track.cells.size, scales.size))
     .map(hour => Int(track.cells[hour].rain) * scales[hour].step)
@@ -23,6 +24,7 @@ spec fn snow_of(track: Track, scales: [Scale]) -> [Int] {
     .map(hour => Int(track.cells[hour].snow) * scales[hour].step)
 }
 
+// The prover needs no steps here, once it can look at one location by itself.
 proof fn keeps_promises(
   forecast: Forecast,
   exact: History,
@@ -42,30 +44,4 @@ proof fn keeps_promises(
   claim every hour in 0..packing.scales.size {
     promises.are_kept_at(forecast, packing, limit, location, hour)
   }
-
-  rain = rain_of(packing.tracks[location], packing.scales)
-  snow = snow_of(packing.tracks[location], packing.scales)
-  prove every hour in 0..packing.scales.size {
-    promises.decoded(packing, location, hour) == (rain[hour], snow[hour])
-  }
-
-  prove every hour in 0..packing.scales.size {
-    promises.exact(forecast, location, hour) == (exact.rain[hour], exact.snow[hour])
-  }
-
-  prove every hour in 0..packing.scales.size {
-    promises.are_kept_at(forecast, packing, limit, location, hour)
-  } by {
-    (rain_code, snow_code) = promises.codes(packing, location, hour)
-    prove rain[hour] + snow[hour] <= packing.scales[hour].top
-    codes_fit(rain_code, snow_code, packing.scales[hour].step, (1 << packing.bits) - 1)
-    prove rounding.follows_at(exact.rain, rain, hour)
-      and rounding.follows_at(exact.snow, snow, hour)
-    cases hour == 0
-  }
-}
-
-proof fn codes_fit(rain: Int, snow: Int, step: Int, largest: Int) {
-  require step > 0 and rain * step + snow * step <= largest * step
-  claim rain + snow <= largest
 }

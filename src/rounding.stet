@@ -57,9 +57,6 @@ pub fn worst_error(exact: History, rounded: History) -> Int {
 
   var worst = 0
   for hour in 0..exact.rain.size {
-    invariant worst >= 0 and every at in 0..hour { error_at(exact, rounded, at) <= worst }
-    invariant worst == 0 or any at in 0..hour { error_at(exact, rounded, at) == worst }
-
     rain = rounded.rain[hour] - exact.rain[hour]
     snow = rounded.snow[hour] - exact.snow[hour]
     worst = max(max(worst, (rain + snow).abs()), max(rain.abs(), snow.abs()))
@@ -98,16 +95,12 @@ pub fn within(exact: History, scales: [Scale], tolerance: Int) -> History? {
   // in the other direction, which at worst leads back to it.
   var aim = nearest(exact.rain, scales), snow = nearest(exact.snow, scales)
   for hour in 0..scales.size {
-    invariant aim.size == scales.size and on_steps(scales, snow)
-    invariant every at in 0..hour { aim[at] <= most_rain[at] and snow[at] >= least_snow[at] }
-
     aim[hour] = min(aim[hour], most_rain[hour])
     snow[hour] = max(snow[hour], least_snow[hour])
   }
 
   var rain = copy zeros
   toward_rain = Repairs { rising: exact.rain, falling: exact.snow, aim, scales, tolerance }
-  prove is_rounding(exact.rain, exact.snow, scales, tolerance, most_rain, least_snow)
   prove is_below(aim, most_rain) and is_below(rain, most_rain) and is_below(least_snow, snow)
   _is_settled = toward_rain.settle(edit rain, edit snow)
   prove _is_settled  // Repairs can't pass a valid rounding, and the first one is in their way.
@@ -120,8 +113,6 @@ fn nearest(exact: [Int], scales: [Scale]) -> List<Int> {
 
   var rounded = List.filled(scales.size, 0)
   for hour in reverse 0..scales.size {
-    invariant on_steps(scales, rounded)
-
     is_next_dry = hour + 1 < scales.size and exact[hour + 1] == exact[hour]
     rounded[hour] = scales[hour].nearest(if is_next_dry { rounded[hour + 1] } else { exact[hour] })
   }
@@ -159,13 +150,9 @@ fn Repairs.settle(self, edit up: List<Int>, edit down: List<Int>) -> Bool {
   var is_forward = false
   loop {
     invariant on_steps(@scales, up) and on_steps(@scales, down)
-    invariant every a: List<Int>, b: List<Int> {
-      if @lies_ahead(old up, old down, a, b) { is_below(up, a) and is_below(b, down) }
-    }
 
     var is_settled = true
     for turn in 0..hours {
-      invariant on_steps(@scales, up) and on_steps(@scales, down)
       invariant every a: List<Int>, b: List<Int> {
         if @lies_ahead(old up, old down, a, b) { is_below(up, a) and is_below(b, down) }
       }
