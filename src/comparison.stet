@@ -1,6 +1,5 @@
 // Measures a packing against independent rounding, in which each field gets its own scale in each
 // hour, and every cell goes to its nearest step.
-import arrays
 import parallel
 import unicode
 import ./amounts
@@ -80,8 +79,8 @@ fn Tally.add_location(
 ) {
   var exact_before = [0; 3], rounded_before = [0; 3]
   for position, hour in forecast.hours {
-    exact: [Int; 3] = arrays.map(fields, field => hour.depth(field, location))
-    rounded = arrays.map(fields, field => decoded(field, position))
+    exact = by_field(field => hour.depth(field, location))
+    rounded = by_field(field => decoded(field, position))
     for at, edit score in @scores {
       error = (rounded[at] - exact[at]).abs()
       score.worst_error = max(score.worst_error, error)
@@ -99,7 +98,7 @@ fn Tally.add_location(
   }
 }
 
-const fields: [Field; 3] = [:rain, :snow, :total]
+fn by_field(depth: fn(Field) -> Int) -> [Int; 3] { [depth(:rain), depth(:snow), depth(:total)] }
 
 fn Tally.add_all(edit self, other: Tally) {
   for at, edit score in @scores {
