@@ -19,3 +19,16 @@
 4. Every integer fits in the bit budget, and decodes to within the error limit of the exact total.
 5. If the budget can't meet the limit, the command says so and writes nothing.
 6. It doesn't refuse a budget that could have met the limit on its scales.
+
+## Other rules
+- Each location gets the least worst error that it can have, so the limit only decides whether the
+  grids are written, and never changes them. The mean error is kept low, but may not be the least.
+- The budget is 1 to 32 bits for each integer. The finest step is 2^-20 mm.
+- The error limit is written like a total, with at most six decimal places. An error equal to it is
+  allowed. Errors are shown rounded up, so the least error in a refusal works as a limit.
+- Totals count from 0 before the first hour in the file. Hours have to increase, and may skip.
+- Input is refused, and never mended, if a total decreases, a value is missing or has too many
+  places, or the two files differ in their hours or shape.
+- Light rain may decode to none, since only dry hours are protected.
+- An existing output file is replaced whole, or left as it was. It can't be one of the inputs.
+- The report is printed after the grids are saved, so they stay if it can't be printed.

@@ -15,8 +15,8 @@ import ./scales { Bits }
 data Options {
   rain: cli.File,   // the exact running totals of rain
   snow: cli.File,   // the exact running totals of snow, as water
-  bits: Bits,       // the bits that each integer may take, from 1 to 32
-  max_error: Text,  // how far a decoded total may be from the exact one
+  bits: Bits,       // the bits that each integer may take
+  max_error: Text,  // how many millimetres a decoded total may be off by
   out: cli.File,    // where to write the integer grids
 }
 
