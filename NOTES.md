@@ -24,7 +24,7 @@
 - Each location gets the least worst error that it can have, so the limit only decides whether the
   grids are written, and never changes them. The mean error is kept low, but may not be the least.
 - The budget is 1 to 32 bits for each integer. The finest step is 2^-20 mm.
-- The error limit is written like a total, with at most six decimal places. An error equal to it is
+- The error limit is 0 to 2,000,000 mm, with at most six decimal places. An error equal to it is
   allowed. Errors are shown rounded up, so the least error in a refusal works as a limit.
 - Totals count from 0 before the first hour in the file. Hours have to increase, and may skip.
 - Input is refused, and never mended, if a total decreases, a value is missing or has too many

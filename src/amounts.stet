@@ -14,18 +14,44 @@ pub const max_amount = max_mm * units_per_mm
 // A depth, in units.
 pub type Amount = Int where 0 <= it <= max_amount
 
+// An error, or a limit on one, in units. Rain and snow together can be off by more than an Amount.
+pub type Limit = Int where 0 <= it <= 2 * max_amount
+
 type Millimetres = Decimal(6)
 
 pub const expected = "millimetres from 0 to 1000000, with at most 6 decimal places"
+pub const expected_limit = "millimetres from 0 to 2000000, with at most 6 decimal places"
 
-// Returns none unless the text is a depth that can be held exactly.
+// These return none unless the text is in range, and can be held exactly.
 pub fn read(text: Str) -> Amount? {
+  claim is_reading(result, text, 1_000_000)
+
+  Amount.of(try read_limit(text))
+}
+
+pub fn read_limit(text: Str) -> Limit? {
+  claim is_reading(result, text, 2_000_000)
+
   depth = try Millimetres.read(text)
-  if depth < 0 or depth > max_mm { return none }
+  if depth < 0 or depth > 2 * max_mm { return none }
   depth.units * units_per_millionth
+}
+
+// Whether `units` is exactly the depth that the text gives, or none if it gives none in range.
+spec fn is_reading(units: Int?, text: Str, most_mm: Int) -> Bool {
+  if Millimetres.read(text) is some(depth) and 0 <= depth.units <= most_mm * 1_000_000 {
+    units is some(exact) and exact * 1_000_000 == depth.units * units_per_mm
+  } else {
+    units is none
+  }
 }
 
 // Formats units as millimetres. It rounds up, so an error is never understated.
 pub fn show(units: Int) -> Text {
+  // A user can give any error that was shown as the limit, and it's the least one that allows it.
+  claim if 0 <= units <= 2 * max_amount {
+    read_limit(result) is some(limit) and units <= limit < units + units_per_mm / 1_000_000
+  }
+
   Millimetres.units(units.ceil_div(units_per_millionth)).text()
 }

@@ -9,6 +9,9 @@ test "what can't be held exactly is refused" {
   expect read(text) is none
 }
 
+expect read_limit("2000000") == 2 * max_amount
+expect read_limit("2000000.000001") is none
+
 expect show(0) == "0.000000"
 expect show(1) == "0.000001"
 expect show(units_per_mm * 5 / 2) == "2.500000"

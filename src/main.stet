@@ -2,7 +2,7 @@
 import cli
 import io
 import system
-import ./amounts { Amount }
+import ./amounts
 import ./comparison
 import ./forecast { Forecast }
 import ./grids
@@ -87,14 +87,15 @@ fn run(options: Options) {
   // given.
   claim before save(_, saved_forecast, saved) {
     saved.bits == options.bits
-      and amounts.read(options.max_error) is some(max_error)
+      and amounts.read_limit(options.max_error) is some(max_error)
       and promises.are_kept(saved_forecast, saved, max_error)
   }
 
   claim never uses files except [io.reader, io.Reader.each_line, io.is_same_file, save]
 
-  limit =
-    amounts.read(options.max_error) else fail bad_input("--max-error: expected {amounts.expected}")
+  limit = amounts.read_limit(options.max_error)
+    else fail bad_input("--max-error: expected {amounts.expected_limit}")
+
   check_out_is_no_input(options)
   forecast = read_forecast(options)
   packed = packing.pack(forecast, options.bits, limit) catch over {

@@ -83,6 +83,14 @@ test "a budget that can't meet the limit writes nothing" with scenarios {
   })
 }
 
+test "the least error works as a limit, even if it's more than any input" with scenarios {
+  with_tool(() => {
+    write_file("flood", "hour 1\n1e6\n")
+    expect run_command("flood flood -b 1 -e 1e6 -o out").stderr.contains(" 1097152.000000 mm")
+    expect run_command("flood flood -b 1 -e 1097152.000000 -o out").exit_code == 0
+  })
+}
+
 test "bad options and input write nothing" with scenarios {
   with_tool(() => {
     write_file("melting", "hour 1\n2\nhour 2\n1\n")
@@ -93,7 +101,7 @@ test "bad options and input write nothing" with scenarios {
       == failure(2, "the rain and the snow aren't for the same hours")
     expect run_command("x snow -b 3 -e 1 -o out") == failure(2, "x: no such file or folder")
     expect run_command("rain snow -b 3 -e -1 -o out")
-      == failure(2, "--max-error: expected {amounts.expected}")
+      == failure(2, "--max-error: expected {amounts.expected_limit}")
     for options in ["-b 0 -e 1", "-b 33 -e 1", "-b 3", "-e 1"] {
       expect run_command("rain snow {options} -o out").exit_code == 2
     }

@@ -2,7 +2,7 @@
 part packing_proof
 
 import parallel
-import ./amounts { Amount }
+import ./amounts { Limit }
 import ./forecast { Field, Forecast }
 import ./promises
 import ./rounding { History }
@@ -35,7 +35,7 @@ pub data Packing { bits: Bits, scales: List<Scale>, tracks: List<Track> }
 pub data OverLimit { least_error: Int, location: Int }
 
 // The limit only decides whether this fails. The codes are as close as they can be in any case.
-pub fn pack(forecast: Forecast, bits: Bits, limit: Amount) -> Packing {
+pub fn pack(forecast: Forecast, bits: Bits, limit: Limit) -> Packing {
   claim if succeeds {
     result.bits == bits and promises.are_kept(forecast, result, limit)
   }

@@ -16,7 +16,7 @@ test "a storm elsewhere coarsens the scale, and light snow doesn't melt" {
 test "the largest depths don't overflow in any budget" {
   forecast = forecast_of("hour 1\n0.000001\nhour 2\n1e6", "hour 1\n0\nhour 2\n1e6")
 
-  // With one bit the step is 2,097,152 mm, so one part is off by more than the largest limit.
+  // With one bit the step is 2,097,152 mm, so one part is off by more than the largest depth.
   expect pack(forecast, 1, max_amount) fails OverLimit { least_error: 17_975_738_368_000_000, .. }
   bits = each(2..=scales.max_bits)
   expect codes(pack(forecast, bits, max_amount), :total, 0).all(code => code < 2.pow(bits))
