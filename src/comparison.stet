@@ -42,10 +42,18 @@ pub fn report(forecast: Forecast, packing: Packing) -> Text {
 fn Score.columns(self, cells: Int) -> List<Text> {
   [
     amounts.show(@worst_error),
-    amounts.show(Int(@error_sum / cells)),
+    amounts.show(@mean_error(cells)),
     @negative_hours.with_commas(),
     @changed_dry_hours.with_commas(),
   ]
+}
+
+// It rounds up, as `amounts.show` does, so that the error isn't understated.
+fn Score.mean_error(self, cells: Int) -> Int {
+  require cells > 0 and @error_sum >= 0
+  claim (result - 1) * cells < @error_sum <= result * cells
+
+  Int((@error_sum + cells - 1) / cells)
 }
 
 fn tally_independent(forecast: Forecast, bits: Bits) -> Tally {

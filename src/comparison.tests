@@ -19,6 +19,13 @@ test "independent rounding can make parts that don't add up" {
   expect tally_independent(forecast_of("hour 1\n3", "hour 1\n2.5"), 3).wrong_sums == 1
 }
 
+test "a mean error of under one unit isn't shown as none" {
+  dry = " 0".repeat(999)
+  forecast = forecast_of("hour 1\n0.000001{dry}", "hour 1\n0{dry}")
+  lines = report(forecast, packing.pack(forecast, 8, max_amount)).lines().map(line => "{line}")
+  expect lines[3].words().list() == ["rain", "together", "0.000001", "0.000001", "0", "0"]
+}
+
 test "a packing has none of those faults" (weather: List<Weather>, bits: Bits) {
   forecast = forecast_from(weather)
   packed = packing.pack(forecast, bits, max_amount)
