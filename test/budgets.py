@@ -1,0 +1,162 @@
+#!/usr/bin/env python3
+"""Packs made-up forecasts with $PROGRAM at every bit budget, and checks all that it writes.
+
+The file, the refusal and each figure of the report are worked out again here from README.md, in
+exact fractions of a millimetre.
+"""
+import math
+import os
+import random
+import re
+import subprocess
+from fractions import Fraction
+
+FIELDS = ["rain", "snow", "total"]
+MILLIONTH = Fraction(1, 10**6)
+
+# Rows, columns, hours, the least that falls and the most that adds up, both in millionths.
+KINDS = [
+    (11, 13, 5, 1, 80 * 10**6),  # more locations than the report has parts to add up
+    (3, 2, 30, 125_000, 40 * 10**6),  # eighths of a millimetre, which make ties
+    (1, 7, 4, 1, 300),  # traces, on the finest steps
+    (5, 1, 4, 10**9, 10**12),  # floods, on the coarsest steps and the largest codes
+    (2, 2, 2, 1, 0),  # nothing at all
+]
+
+
+def make_part(rng, locations, hours, grain, most):
+    """Returns a grid of running totals for each hour. Half of the hours are dry."""
+    grids, grid = [], [0] * locations
+    for _ in range(hours):
+        heaviest = most // grain // rng.choice([1, 4, 4, 50])
+        falls = [rng.choice([0, rng.randint(0, heaviest)]) * grain for _ in grid]
+        grid = [min(depth + fall, most) for depth, fall in zip(grid, falls)]
+        grids.append([depth * MILLIONTH for depth in grid])
+    return grids
+
+
+def show(depth):
+    return "%d.%06d" % divmod(math.ceil(depth / MILLIONTH), 10**6)
+
+
+def write_part(name, numbers, grids, columns):
+    with open(name, "w") as file:
+        for number, grid in zip(numbers, grids):
+            print("hour", number, file=file)
+            for start in range(0, len(grid), columns):
+                print(*map(show, grid[start : start + columns]), file=file)
+
+
+def finest_step(grid, bits):
+    wettest = max(grid)
+    steps = (Fraction(2**doublings, 2**20) for doublings in range(99))
+    return next(step for step in steps if (2**bits - 1) * step >= wettest)
+
+
+def round_alone(grid, bits):
+    step = finest_step(grid, bits)
+    return [math.floor(depth / step + Fraction(1, 2)) * step for depth in grid]
+
+
+def read_packed(bits, rows, columns, numbers, totals):
+    """Returns the decoded grids of each field."""
+    with open("packed") as file:
+        lines = iter(file.read().split("\n"))
+    for line in f"bits {bits}", f"rows {rows}", f"columns {columns}":
+        assert next(lines) == line
+    decoded = [[], [], []]
+    for number, total in zip(numbers, totals):
+        assert next(lines) == ""
+        step_text = re.fullmatch(rf"hour {number} step (\d+(\.\d*[1-9])?)", next(lines))[1]
+        step = Fraction(step_text)
+        assert step == finest_step(total, bits)
+        for field, grids in zip(FIELDS, decoded):
+            assert next(lines) == field
+            words = [next(lines).split(" ") for _ in range(rows)]
+            assert all(len(row) == columns for row in words)
+            codes = [int(word) for row in words for word in row]
+            assert all(0 <= code < 2**bits for code in codes)
+            assert all(code * float(step_text) == code * step for code in codes)
+            grids.append([code * step for code in codes])
+    assert list(lines) == [""]
+    return decoded
+
+
+def cells(grids):
+    return [depth for grid in grids for depth in grid]
+
+
+def errors(exact, decoded):
+    return [abs(d - e) for d, e in zip(cells(decoded), cells(exact))]
+
+
+def falls(grids):
+    depths = cells(grids)
+    return [now - before for now, before in zip(depths, [0] * len(grids[0]) + depths)]
+
+
+def figures(exact, decoded):
+    """Returns the worst and mean errors, the negative hours and the dry hours that changed."""
+    off, pairs = errors(exact, decoded), list(zip(falls(exact), falls(decoded)))
+    negative = sum(d < 0 for _, d in pairs)
+    changed = sum(e == 0 and d != 0 for e, d in pairs)
+    return [show(max(off)), show(sum(off) / len(off)), f"{negative:,}", f"{changed:,}"]
+
+
+def wrong_sums(decoded):
+    return sum(rain + snow != total for rain, snow, total in zip(*map(cells, decoded)))
+
+
+def pack(bits, limit):
+    command = [os.environ["PROGRAM"], "rain", "snow", "-b", str(bits), "-e", limit, "-o", "packed"]
+    return subprocess.run(command, capture_output=True, text=True, timeout=60)
+
+
+def check_report(report, bits, rows, columns, exact, together):
+    independent = [[round_alone(grid, bits) for grid in grids] for grids in exact]
+    lines = report.splitlines()
+    assert lines[0].startswith(f"Packed {len(exact[0])} grids of {rows} x {columns} in {bits} bit")
+    assert [line.split() for line in lines[3:9]] == [
+        [field, name, *figures(exact[at], decoded[at])]
+        for at, field in enumerate(FIELDS)
+        for name, decoded in [("together", together), ("independent", independent)]
+    ], report
+    sums = f"0 together, {wrong_sums(independent):,} independent."
+    assert lines[9:] == ["", f"Cells where rain + snow isn't the total: {sums}"], report
+
+
+def check(rng, bits, rows, columns, hours, grain, most):
+    locations = rows * columns
+    numbers = sorted(rng.sample(range(100), hours))
+    exact = [make_part(rng, locations, hours, grain, most) for _ in range(2)]
+    exact.append([[r + s for r, s in zip(*grids)] for grids in zip(*exact)])
+    write_part("rain", numbers, exact[0], columns)
+    write_part("snow", numbers, exact[1], columns)
+
+    done = pack(bits, "2000000")
+    assert (done.returncode, done.stderr) == (0, ""), done
+    decoded = read_packed(bits, rows, columns, numbers, exact[2])
+    assert wrong_sums(decoded) == 0
+    for part in zip(exact, decoded):
+        assert all(d == 0 if e == 0 else d >= 0 for e, d in zip(*map(falls, part)))
+    check_report(done.stdout, bits, rows, columns, exact, decoded)
+
+    # The file's worst error is the least limit that's met, and the limit changes nothing else.
+    off = [max(three) for three in zip(*map(errors, exact, decoded))]
+    least = show(max(off))
+    os.remove("packed")
+    if max(off) > 0:
+        refused = pack(bits, show(max(off) - MILLIONTH))
+        assert (refused.returncode, refused.stdout) == (1, "") and not os.path.exists("packed")
+        named = re.search(r"possible is (\S+) mm, at row (\d+), column (\d+)\.$", refused.stderr)
+        row, column = int(named[2]) - 1, int(named[3]) - 1
+        assert named[1] == least and 0 <= row < rows and 0 <= column < columns
+        assert max(off[row * columns + column :: locations]) == max(off)
+    assert pack(bits, least).stdout == done.stdout
+    assert read_packed(bits, rows, columns, numbers, exact[2]) == decoded
+
+
+for budget in range(1, 33):
+    for kind in KINDS:
+        print(f"{budget} bits, {kind}")
+        check(random.Random(f"{budget} {kind}"), budget, *kind)
