@@ -14,9 +14,29 @@ pub type Forecast {
   pub readonly locations: Size,
   pub readonly hours: List<Hour>,
 } where every hour in hours { hour.rain.size == locations and hour.snow.size == locations }
+  claim @hours.size > 0 and @locations > 0 and @columns > 0 and @locations % @columns == 0
+
+  // The hours are in order, and no running total decreases.
+  claim every at in 1..@hours.size {
+    @hours[at - 1].number < @hours[at].number
+      and grids.is_no_less(@hours[at].rain, @hours[at - 1].rain)
+      and grids.is_no_less(@hours[at].snow, @hours[at - 1].snow)
+  }
 
 // Fails unless the two have the same hours and shape.
 pub fn Forecast.new(take rain: Series, take snow: Series) -> Forecast {
+  claim if succeeds {
+    result.columns == rain.columns
+      and result.hours.size == rain.grids.size
+      and result.hours.size == snow.grids.size
+      and every at, hour in result.hours {
+        hour.number == rain.grids[at].hour
+          and hour.number == snow.grids[at].hour
+          and hour.rain == rain.grids[at].depths
+          and hour.snow == snow.grids[at].depths
+      }
+  }
+
   if rain.grids.map(grid => grid.hour) != snow.grids.map(grid => grid.hour) {
     fail Invalid { message: "the rain and the snow aren't for the same hours" }
   }

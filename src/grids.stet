@@ -7,6 +7,26 @@ pub data Grid { hour: Int, depths: List<Amount> }
 
 // There's at least one grid. All have the same shape, the hours increase, and no total decreases.
 pub type Series { pub readonly columns: Size, pub readonly grids: List<Grid> }
+  claim @grids.size > 0 and @columns > 0 and @grids[0].depths.size > 0
+  claim every grid in @grids { grid.depths.size == @grids[0].depths.size }
+  claim have_whole_rows(@grids, @columns) and are_running_totals(@grids)
+
+pub spec fn have_whole_rows(grids: [Grid], columns: Int) -> Bool {
+  every grid in grids {
+    grid.depths.is_empty() or (columns > 0 and grid.depths.size % columns == 0)
+  }
+}
+
+pub spec fn are_running_totals(grids: [Grid]) -> Bool {
+  every at in 1..grids.size {
+    grids[at - 1].hour < grids[at].hour and is_no_less(grids[at].depths, grids[at - 1].depths)
+  }
+}
+
+// Whether each of the depths, which may be only the first rows, is at least what it was before.
+pub spec fn is_no_less(depths: [Int], before: [Int]) -> Bool {
+  depths.size <= before.size and every cell in 0..depths.size { depths[cell] >= before[cell] }
+}
 
 pub fn Series.into_grids(take self) -> List<Grid> { take @grids }
 
@@ -14,6 +34,8 @@ pub data Invalid { message: Text }
 
 // Takes a line at a time, since a forecast's text can be larger than its numbers.
 pub type Reader { line_number: Size = 0, columns: Size = 0, grids: List<Grid> = [] }
+  claim every at in 0..@grids.size - 1 { @grids[at].depths.size == @grids[0].depths.size }
+  claim have_whole_rows(@grids, @columns) and are_running_totals(@grids)
 
 pub fn Reader.new() -> Reader { Reader {} }
 
@@ -55,31 +77,38 @@ fn Reader.add_row(edit self, line: Str) {
     fail @invalid("expected a line such as `hour 1` before the first row")
   }
 
+  row = @read_row(line)
+  if @columns == 0 { @columns = row.size }
+  if row.size != @columns {
+    fail @invalid("it has {row.size.with_noun("column")}, but the first row has {@columns}")
+  }
+
   last = @grids.size - 1
-  var column = 0
-  for word in line.words() {
-    column += 1
-    depth = amounts.read(word) else fail @invalid("column {column}: expected {amounts.expected}")
-    @grids[last].depths.push(depth)
-  }
-
-  if @columns == 0 { @columns = column }
-  if column != @columns {
-    fail @invalid("it has {column.with_noun("column")}, but the first row has {@columns}")
-  }
-
-  if last > 0 { @check_row_against(@grids[last - 1], @grids[last]) }
+  if last > 0 { @check_row_against(@grids[last - 1], @grids[last], row) }
+  @grids[last].depths.extend(row)
 }
 
-// Checks the row that `grid` ends with against the hour before.
-fn Reader.check_row_against(self, before: Grid, grid: Grid) {
-  if grid.depths.size > before.depths.size {
+fn Reader.read_row(self, line: Str) -> List<Amount> {
+  var row = List<Amount>()
+  row.reserve(@columns)
+  for word in line.words() {
+    depth =
+      amounts.read(word) else fail @invalid("column {row.size + 1}: expected {amounts.expected}")
+    row.push(depth)
+  }
+
+  row
+}
+
+// Checks the next row of `grid` against the hour before.
+fn Reader.check_row_against(self, before: Grid, grid: Grid, row: [Amount]) {
+  start = grid.depths.size
+  if start + row.size > before.depths.size {
     fail @invalid("hour {grid.hour} has more rows than hour {before.hour}")
   }
 
-  start = grid.depths.size - @columns
-  for column in 0..@columns {
-    if grid.depths[start + column] < before.depths[start + column] {
+  for column, depth in row {
+    if depth < before.depths[start + column] {
       fail @invalid("column {column + 1}: the running total is less than in hour {before.hour}")
     }
   }
