@@ -80,6 +80,9 @@ pub fn Hour.depth(self, field: Field, location: Int) -> Total {
 }
 
 pub fn Hour.wettest(self, field: Field) -> Total {
+  claim every location in 0..@rain.size { @depth(field, location) <= result }
+  claim result == 0 or any location in 0..@rain.size { @depth(field, location) == result }
+
   var wettest: Total = 0
   for location in 0..@rain.size { wettest = max(wettest, @depth(field, location)) }
   wettest

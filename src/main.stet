@@ -87,6 +87,7 @@ fn run(options: Options) {
   // given.
   claim before save(_, saved_forecast, saved) {
     saved.bits == options.bits
+      and promises.are_finest_nested(saved_forecast, options.bits, saved.scales)
       and amounts.read_limit(options.max_error) is some(max_error)
       and promises.are_kept(saved_forecast, saved, max_error)
   }

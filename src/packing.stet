@@ -37,7 +37,9 @@ pub data OverLimit { least_error: Int, location: Int }
 // The limit only decides whether this fails. The codes are as close as they can be in any case.
 pub fn pack(forecast: Forecast, bits: Bits, limit: Limit) -> Packing {
   claim if succeeds {
-    result.bits == bits and promises.are_kept(forecast, result, limit)
+    result.bits == bits
+      and promises.are_finest_nested(forecast, bits, result.scales)
+      and promises.are_kept(forecast, result, limit)
   }
 
   // It only refuses if no rounding on its scales could meet the limit.
@@ -72,10 +74,23 @@ pub fn pack(forecast: Forecast, bits: Bits, limit: Limit) -> Packing {
 
 // Rain, snow and their total share each hour's scale, so that their codes add up.
 fn scales_for(forecast: Forecast, bits: Bits) -> List<Scale> {
-  claim result.size == forecast.hours.size
+  claim promises.are_finest_nested(forecast, bits, result)
   claim every scale in result { scale.top == ((1 << bits) - 1) * scale.step }
 
-  parallel.map(forecast.hours, hour => scales.fitting(hour.wettest(:total), bits))
+  chosen = parallel.filled_by(forecast.hours.size, hour => scale_for(forecast, bits, hour))
+  prove every hour in 1..chosen.size { chosen[hour].step % chosen[hour - 1].step == 0 } by {
+    finest_steps_are_nested(forecast, bits, hour, chosen[hour - 1].step, chosen[hour].step)
+  }
+
+  chosen
+}
+
+fn scale_for(forecast: Forecast, bits: Bits, hour: Int) -> Scale {
+  require 0 <= hour < forecast.hours.size
+  claim promises.is_finest(forecast, bits, hour, result.step)
+  claim result.top == ((1 << bits) - 1) * result.step
+
+  scales.fitting(forecast.hours[hour].wettest(:total), bits)
 }
 
 fn track(forecast: Forecast, scales: [Scale], location: Int) -> Track {

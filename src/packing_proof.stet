@@ -45,3 +45,22 @@ proof fn keeps_promises(
     promises.are_kept_at(forecast, packing, limit, location, hour)
   }
 }
+
+// No total decreases, so a step that reaches an hour's totals also reaches those of the hour
+// before.
+proof fn finest_steps_are_nested(
+  forecast: Forecast,
+  bits: Bits,
+  hour: Int,
+  earlier: Int,
+  step: Int,
+) {
+  require 0 < hour < forecast.hours.size
+  require promises.is_finest(forecast, bits, hour - 1, earlier)
+  require promises.is_finest(forecast, bits, hour, step)
+  claim earlier > 0 and step % earlier == 0
+
+  prove promises.reaches(forecast, bits, hour - 1, step)
+
+  scales.powers_of_two_are_nested(earlier, step)
+}

@@ -1,6 +1,7 @@
 // What a user can rely on, stated about the codes that are written. Only claims use these.
 import ./forecast { Forecast }
 import ./packing { Packing }
+import ./scales { Bits, Scale, is_power_of_two }
 
 pub spec fn are_kept(forecast: Forecast, packing: Packing, limit: Int) -> Bool {
   packing.scales.size == forecast.hours.size
@@ -52,4 +53,26 @@ pub spec fn decoded(packing: Packing, location: Int, hour: Int) -> (Int, Int) {
   scale = packing.scales.get(hour) else return (0, 0)
   (rain, snow) = codes(packing, location, hour)
   (rain * scale.step, snow * scale.step)
+}
+
+// Each hour has the finest step that it can, and a step is a multiple of the one before.
+pub spec fn are_finest_nested(forecast: Forecast, bits: Bits, scales: [Scale]) -> Bool {
+  scales.size == forecast.hours.size and every hour in 0..scales.size {
+    is_finest(forecast, bits, hour, scales[hour].step)
+      and (hour == 0 or scales[hour].step % scales[hour - 1].step == 0)
+  }
+}
+
+pub spec fn is_finest(forecast: Forecast, bits: Bits, hour: Int, step: Int) -> Bool {
+  is_power_of_two(step) and reaches(forecast, bits, hour, step) and every finer in 0..step {
+    not (is_power_of_two(finer) and reaches(forecast, bits, hour, finer))
+  }
+}
+
+// Whether the largest code is at least the rain plus the snow, at each location in the hour.
+pub spec fn reaches(forecast: Forecast, bits: Bits, hour: Int, step: Int) -> Bool {
+  every location in 0..forecast.locations {
+    (rain, snow) = exact(forecast, location, hour)
+    rain + snow <= ((1 << bits) - 1) * step
+  }
 }

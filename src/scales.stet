@@ -24,16 +24,55 @@ pub data Scale {
 // Returns the finest scale that reaches `wettest`.
 pub fn fitting(wettest: Total, bits: Bits) -> Scale {
   claim result.top == ((1 << bits) - 1) * result.step and result.top >= wettest
+  claim is_power_of_two(result.step)
+  claim every other: Int {
+    if is_power_of_two(other) and ((1 << bits) - 1) * other >= wettest { result.step <= other }
+  }
+
+  claim never panics
+  claim terminates
 
   largest_code = (1 << bits) - 1
   var step = finest_step
-  while largest_code * step < wettest { step *= 2 }
+  while largest_code * step < wettest {
+    invariant is_power_of_two(step) and step >= finest_step
+    invariant every other: Int {
+      if is_power_of_two(other) and other < step { largest_code * other < wettest }
+    }
+
+    step *= 2
+  }
+
   Scale { step, top: largest_code * step }
+}
+
+// Whether the step is 2^-20 mm, doubled any number of times.
+pub spec fn is_power_of_two(step: Int) -> Bool {
+  if step * 1_048_576 <= units_per_mm { return step * 1_048_576 == units_per_mm }
+  step % 2 == 0 and is_power_of_two(step / 2)
+}
+
+pub proof fn powers_of_two_are_nested(fine: Int, coarse: Int) {
+  require is_power_of_two(fine) and is_power_of_two(coarse) and fine <= coarse
+  claim fine > 0 and coarse % fine == 0
+  decreases coarse
+
+  if fine < coarse {
+    next_power_is_double(fine, coarse)
+    powers_of_two_are_nested(fine, coarse / 2)
+  }
+}
+
+proof fn next_power_is_double(fine: Int, coarse: Int) {
+  about is_power_of_two(fine), is_power_of_two(coarse)
+  claim if is_power_of_two(fine) and is_power_of_two(coarse) and fine < coarse {
+    2 * fine <= coarse
+  }
 }
 
 // Returns the multiple of the step that's nearest to `depth`, and the larger one in a tie.
 pub fn Scale.nearest(self, depth: Int) -> Int {
-  claim @is_whole_steps(result)
+  claim @is_whole_steps(result) and -@step < 2 * (result - depth) <= @step
 
   @round_down(depth + @step / 2)
 }
