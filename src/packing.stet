@@ -45,7 +45,7 @@ pub fn pack(forecast: Forecast, bits: Bits, limit: Limit) -> Packing {
   // It only refuses if no rounding on its scales could meet the limit.
   claim if fails OverLimit { least_error, location } {
     0 <= location < forecast.locations
-      and least_error > limit
+      and limit < least_error <= 2 * amounts.max_amount
       and every other: History, tolerance: Int {
         if 0 <= tolerance < least_error {
           not forecast.history(location).rounds_to(other, scales_for(forecast, bits), tolerance)
@@ -53,20 +53,40 @@ pub fn pack(forecast: Forecast, bits: Bits, limit: Limit) -> Packing {
       }
   }
 
-  scales = scales_for(forecast, bits)
-  tracks = parallel.filled_by(forecast.locations, location => track(forecast, scales, location))
-  if tracks.find_max_by(track => track.worst_error) is some(location)
-      and tracks[location].worst_error > limit {
-    fail OverLimit { least_error: tracks[location].worst_error, location }
+  // The same in a user's terms, and the error that it names can be reached.
+  claim if fails OverLimit { least_error, location } {
+    promises.none_is_closer(forecast, bits, location, least_error)
+      and promises.can_be_kept(forecast, bits, least_error)
   }
 
+  // It refuses exactly when the limit can't be met.
+  claim fails == not promises.can_be_kept(forecast, bits, limit)
+
+  scales = scales_for(forecast, bits)
+  tracks = parallel.filled_by(forecast.locations, location => track(forecast, scales, location))
+  worst = tracks.find_max_by(track => track.worst_error) else panic("a forecast has locations")
+  least_error = tracks[worst].worst_error
   packing = Packing { bits, scales, tracks }
+  spec allowed = max(least_error, limit)
   prove every location in 0..forecast.locations {
     every hour in 0..forecast.hours.size {
-      promises.are_kept_at(forecast, packing, limit, location, hour)
+      promises.are_kept_at(forecast, packing, allowed, location, hour)
     }
   } by {
-    keeps_promises(forecast, forecast.history(location), packing, limit, location)
+    keeps_promises(forecast, forecast.history(location), packing, allowed, location)
+  }
+
+  prove promises.are_kept(forecast, packing, allowed)
+  if least_error > limit {
+    proof none_is_closer(
+      forecast,
+      bits,
+      packing.scales,
+      forecast.history(worst),
+      worst,
+      least_error,
+    )
+    fail OverLimit { least_error, location: worst }
   }
 
   packing
@@ -95,7 +115,7 @@ fn scale_for(forecast: Forecast, bits: Bits, hour: Int) -> Scale {
 
 fn track(forecast: Forecast, scales: [Scale], location: Int) -> Track {
   require 0 <= location < forecast.locations and scales.size == forecast.hours.size
-  claim result.cells.size == scales.size
+  claim result.cells.size == scales.size and 0 <= result.worst_error <= 2 * amounts.max_amount
   claim is_track_of(forecast.history(location), scales, result)
   claim every other: History, tolerance: Int {
     if 0 <= tolerance < result.worst_error {

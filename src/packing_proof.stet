@@ -64,3 +64,105 @@ proof fn finest_steps_are_nested(
 
   scales.powers_of_two_are_nested(earlier, step)
 }
+
+// The converse: codes that keep the promises would be a rounding, so the search would find one.
+proof fn none_is_closer(
+  forecast: Forecast,
+  bits: Bits,
+  chosen: [Scale],
+  exact: History,
+  location: Int,
+  error: Int,
+) {
+  require 0 <= location < forecast.locations and error <= 2 * amounts.max_amount
+  require promises.are_finest_nested(forecast, bits, chosen)
+  require every scale in chosen { scale.top == ((1 << bits) - 1) * scale.step }
+  require exact.rain.size == chosen.size and exact.snow.size == chosen.size
+  require every at, hour in forecast.hours {
+    exact.rain[at] == hour.rain[location] and exact.snow[at] == hour.snow[location]
+  }
+
+  require every other: History, tolerance: Int {
+    if 0 <= tolerance < error { not exact.rounds_to(other, chosen, tolerance) }
+  }
+
+  claim promises.none_is_closer(forecast, bits, location, error)
+
+  prove every other: Packing, limit: Int {
+    if other.bits == bits
+        and promises.are_finest_nested(forecast, bits, other.scales)
+        and limit < error {
+      not every hour in 0..forecast.hours.size {
+        promises.are_kept_at(forecast, other, limit, location, hour)
+      }
+    }
+  } by {
+    if every hour in 0..forecast.hours.size {
+      promises.are_kept_at(forecast, other, limit, location, hour)
+    } {
+      promises_make_a_rounding(forecast, chosen, exact, other, limit, location)
+    }
+  }
+}
+
+proof fn promises_make_a_rounding(
+  forecast: Forecast,
+  chosen: [Scale],
+  exact: History,
+  other: Packing,
+  limit: Int,
+  location: Int,
+) {
+  require 0 <= location < forecast.locations and limit <= 2 * amounts.max_amount
+  require promises.are_finest_nested(forecast, other.bits, chosen)
+  require promises.are_finest_nested(forecast, other.bits, other.scales)
+  require every scale in chosen { scale.top == ((1 << other.bits) - 1) * scale.step }
+  require exact.rain.size == chosen.size and exact.snow.size == chosen.size
+  require every at, hour in forecast.hours {
+    exact.rain[at] == hour.rain[location] and exact.snow[at] == hour.snow[location]
+  }
+
+  require every hour in 0..chosen.size {
+    promises.are_kept_at(forecast, other, limit, location, hour)
+  }
+
+  claim limit >= 0 and any rounded: History { exact.rounds_to(rounded, chosen, limit) }
+
+  prove promises.are_kept_at(forecast, other, limit, location, 0)
+  prove every hour in 0..chosen.size { other.scales[hour].step == chosen[hour].step }
+
+  rain = range_list(0, chosen.size).map(hour => promises.decoded(other, location, hour).0)
+  snow = range_list(0, chosen.size).map(hour => promises.decoded(other, location, hour).1)
+  prove every hour in 0..chosen.size {
+    (exact.rain[hour] != 0 or rain[hour] == 0) and (exact.snow[hour] != 0 or snow[hour] == 0)
+  } by {
+    none_before_the_first_fall(forecast, other, limit, location, hour)
+  }
+
+  prove every hour in 0..chosen.size {
+    0 <= rain[hour] <= 3 * amounts.max_amount and 0 <= snow[hour] <= 3 * amounts.max_amount
+  }
+
+  prove rounding.is_rounding(exact.rain, exact.snow, chosen, limit, rain, snow)
+  prove exact.rounds_to(History { rain, snow }, chosen, limit)
+}
+
+// Where nothing has fallen yet, every hour so far was dry, so nothing is decoded.
+proof fn none_before_the_first_fall(
+  forecast: Forecast,
+  packing: Packing,
+  limit: Int,
+  location: Int,
+  hour: Int,
+) {
+  require 0 <= location < forecast.locations and 0 <= hour < forecast.hours.size
+  require every at in 0..=hour { promises.are_kept_at(forecast, packing, limit, location, at) }
+
+  spec exact = promises.exact(forecast, location, hour)
+  spec decoded = promises.decoded(packing, location, hour)
+  claim (exact.0 != 0 or decoded.0 == 0) and (exact.1 != 0 or decoded.1 == 0)
+
+  if hour > 0 {
+    none_before_the_first_fall(forecast, packing, limit, location, hour - 1)
+  }
+}

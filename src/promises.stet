@@ -37,6 +37,26 @@ pub spec fn are_kept_at(
   never_decreases and stays_dry and fits and is_close
 }
 
+// No codes at all, on the finest steps, keep this location's promises with an error below `error`.
+pub spec fn none_is_closer(forecast: Forecast, bits: Bits, location: Int, error: Int) -> Bool {
+  every other: Packing, limit: Int {
+    if other.bits == bits and are_finest_nested(forecast, bits, other.scales) and limit < error {
+      not every hour in 0..forecast.hours.size {
+        are_kept_at(forecast, other, limit, location, hour)
+      }
+    }
+  }
+}
+
+// Some codes keep every promise, at every location, within the limit.
+pub spec fn can_be_kept(forecast: Forecast, bits: Bits, limit: Int) -> Bool {
+  any packing: Packing {
+    packing.bits == bits
+      and are_finest_nested(forecast, bits, packing.scales)
+      and are_kept(forecast, packing, limit)
+  }
+}
+
 // These return rain and snow, which are both 0 before the first hour.
 pub spec fn exact(forecast: Forecast, location: Int, hour: Int) -> (Int, Int) {
   if not (0 <= hour < forecast.hours.size and 0 <= location < forecast.locations) { return (0, 0) }

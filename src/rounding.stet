@@ -17,6 +17,7 @@ pub data History { rain: List<Int>, snow: List<Int> }
 pub fn closest(exact: History, scales: [Scale]) -> History {
   require exact.rain.size == scales.size and exact.snow.size == scales.size
   claim exact.rounds_to(result, scales, worst_error(exact, result))
+  claim worst_error(exact, result) <= 2 * max_amount
   claim every other: History, tolerance: Int {
     if 0 <= tolerance < worst_error(exact, result) { not exact.rounds_to(other, scales, tolerance) }
   }
@@ -25,6 +26,7 @@ pub fn closest(exact: History, scales: [Scale]) -> History {
   var error = worst_error(exact, best), too_small = -1, tries = 0
   while too_small + 1 < error {
     invariant too_small >= -1
+      and error <= 2 * max_amount
       and error == worst_error(exact, best)
       and exact.rounds_to(best, scales, error)
     invariant every other: History, allowed: Int {
