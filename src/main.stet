@@ -39,6 +39,9 @@ data Failure { cause: Cause, message: Text }
 fn bad_input(take message: Text) -> Failure { Failure { cause: :bad_input, message } }
 
 fn read_series(path: Path, name: Str) -> grids.Series {
+  claim before io.reader(opened) { opened == path }
+  claim never uses files except [io.reader, io.Reader.each_line]
+
   {
     var reader = grids.Reader.new()
     io.reader(path).each_line(line => reader.add_line(line))
@@ -52,18 +55,34 @@ fn read_series(path: Path, name: Str) -> grids.Series {
 }
 
 fn read_forecast(options: Options) -> Forecast {
+  claim before Forecast.new(rain, snow) {
+    read_series(options.rain.path(), _) returned rain
+      and read_series(options.snow.path(), _) returned snow
+  }
+
+  claim if succeeds { last Forecast.new returned made and made == result }
+
   rain = read_series(options.rain.path(), "{options.rain}")
   snow = read_series(options.snow.path(), "{options.snow}")
   Forecast(rain, snow) catch e { fail bad_input(e.message) }
 }
 
 fn refusal(forecast: Forecast, options: Options, over: OverLimit) -> Failure {
+  claim result.cause == :over_limit and names_least_error(result.message, forecast, over)
+
   row = over.location / forecast.columns + 1
   column = over.location % forecast.columns + 1
   message = "{options.bits.with_noun("bit")} can't keep the error within {options.max_error} mm, "
     + "so nothing was written. The least possible is {amounts.show(over.least_error)} mm, "
     + "at row {row}, column {column}."
   Failure { cause: :over_limit, message }
+}
+
+// The message ends with the least error, and the row and column that have it, counting from 1.
+spec fn names_least_error(message: [u8], forecast: Forecast, over: OverLimit) -> Bool {
+  opaque
+  (row, column) = (over.location / forecast.columns + 1, over.location % forecast.columns + 1)
+  message.ends_with("{amounts.show(over.least_error)} mm, at row {row}, column {column}.")
 }
 
 fn check_out_is_no_input(options: Options) {
@@ -92,7 +111,30 @@ fn run(options: Options) {
       and promises.are_kept(saved_forecast, saved, max_error)
   }
 
-  claim never uses files except [io.reader, io.Reader.each_line, io.is_same_file, save]
+  // It packs the forecast that it read, as it was asked to, and saves that where it was asked to.
+  claim before packing.pack(forecast, bits, limit) {
+    read_forecast(options) returned forecast
+      and bits == options.bits
+      and amounts.read_limit(options.max_error) == limit
+  }
+
+  claim before save(out, forecast, packed) {
+    out == options.out.path() and packing.pack(forecast, _, _) returned packed
+  }
+
+  claim after packing.pack returned _ { save called }
+  claim if succeeds { save returned _ }
+
+  // It refuses a budget just when `pack` does, with the error that `pack` found, and saves nothing.
+  claim (fails Failure { cause: :over_limit, .. }) == (packing.pack failed _)
+  claim if fails Failure { cause: :over_limit, message } {
+    save never called and any packing.pack(forecast, _, _) failed over {
+      names_least_error(message, forecast, over)
+    }
+  }
+
+  claim if fails Failure { cause: :bad_input, .. } { save never called }
+  claim never uses files except [read_series, io.is_same_file, save]
 
   limit = amounts.read_limit(options.max_error)
     else fail bad_input("--max-error: expected {amounts.expected_limit}")
@@ -114,6 +156,10 @@ fn run(options: Options) {
 
 fn main() -> u8 {
   claim never uses files except [run]
+
+  // Once the options are read, 1 means just that the budget was refused, and 0 that all was saved.
+  claim cli.read<Options> failed _ or (result == 1) == (packing.pack failed _)
+  claim cli.read<Options> failed _ or result != 0 or save returned _
 
   options = cli.read<Options>("rainpack") catch e { return cli.report(e) }
   run(options) catch failure {
