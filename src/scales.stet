@@ -99,12 +99,37 @@ pub spec fn Scale.is_whole_steps(self, depth: Int) -> Bool { depth % @step == 0 
 
 // Formats the step in millimetres, with every digit that it has.
 pub fn Scale.step_text(self) -> Text {
-  var text = "{@step / units_per_mm}", rest = @step % units_per_mm
-  if rest > 0 { text.push('.') }
+  claim is_decimal_for(result, @step)
+
+  whole = "{@step / units_per_mm}"
+  var fraction = "", rest = @step % units_per_mm
+  proof decimal_back(@step / units_per_mm)
   while rest > 0 {
-    text.add_int(rest * 10 / units_per_mm)
+    invariant 0 <= rest < units_per_mm and are_digits(fraction)
+    invariant value_of_digits(whole + fraction, 10) * units_per_mm + rest
+      == @step * 10.power(fraction.size)
+
+    spec before = whole + fraction
+    digit = rest * 10 / units_per_mm
+    fraction.push(u8('0' + digit))
+    prove (whole + fraction)[..before.size] == before
+    prove value_of_digits(whole + fraction, 10) == value_of_digits(before, 10) * 10 + digit
     rest = rest * 10 % units_per_mm
   }
 
-  text
+  if fraction.is_empty() { whole } else { "{whole}.{fraction}" }
+}
+
+// Whether the text is digits, with perhaps a point, whose value in millimetres is exactly `units`.
+pub spec fn is_decimal_for(text: [u8], units: Int) -> Bool {
+  (whole, after_point) = text.cut('.')
+  fraction = after_point else []
+  whole.size > 0
+    and are_digits(whole)
+    and are_digits(fraction)
+    and value_of_digits(whole + fraction, 10) * units_per_mm == units * 10.power(fraction.size)
+}
+
+spec fn are_digits(text: [u8]) -> Bool {
+  every byte in text { '0' <= byte <= '9' }
 }
