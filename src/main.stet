@@ -96,6 +96,15 @@ fn check_out_is_no_input(options: Options) {
 }
 
 fn save(out: Path, forecast: Forecast, packing: Packing) {
+  claim before io.save_with(path) { path == out }
+  claim before output.write(written_forecast, written, _) {
+    written_forecast == forecast and written == packing
+  }
+
+  claim if succeeds { io.save_with never failed and output.write returned _ }
+  claim output.write.calls.size <= 1
+  claim never uses files except [io.save_with]
+
   io.save_with(out, add => output.write(forecast, packing, add)) catch e {
     fail Failure { cause: :write_failed, message: "{e.unquoted()}" }
   }
