@@ -62,6 +62,9 @@ pub fn pack(forecast: Forecast, bits: Bits, limit: Limit) -> Packing {
   // It refuses exactly when the limit can't be met.
   claim fails == not promises.can_be_kept(forecast, bits, limit)
 
+  claim never panics
+  claim terminates
+
   scales = scales_for(forecast, bits)
   tracks = parallel.filled_by(forecast.locations, location => track(forecast, scales, location))
   worst = tracks.find_max_by(track => track.worst_error) else panic("a forecast has locations")
@@ -96,6 +99,9 @@ pub fn pack(forecast: Forecast, bits: Bits, limit: Limit) -> Packing {
 fn scales_for(forecast: Forecast, bits: Bits) -> List<Scale> {
   claim promises.are_finest_nested(forecast, bits, result)
   claim every scale in result { scale.top == ((1 << bits) - 1) * scale.step }
+  claim every scale in result { scale.top <= 4 * amounts.max_amount }
+  claim never panics
+  claim terminates
 
   chosen = parallel.filled_by(forecast.hours.size, hour => scale_for(forecast, bits, hour))
   prove every hour in 1..chosen.size { chosen[hour].step % chosen[hour - 1].step == 0 } by {
@@ -108,13 +114,23 @@ fn scales_for(forecast: Forecast, bits: Bits) -> List<Scale> {
 fn scale_for(forecast: Forecast, bits: Bits, hour: Int) -> Scale {
   require 0 <= hour < forecast.hours.size
   claim promises.is_finest(forecast, bits, hour, result.step)
-  claim result.top == ((1 << bits) - 1) * result.step
+  claim result.top == ((1 << bits) - 1) * result.step and result.top <= 4 * amounts.max_amount
+  claim never panics
+  claim terminates
 
   scales.fitting(forecast.hours[hour].wettest(:total), bits)
 }
 
 fn track(forecast: Forecast, scales: [Scale], location: Int) -> Track {
   require 0 <= location < forecast.locations and scales.size == forecast.hours.size
+  proved require every hour in 0..scales.size {
+    0 <= scales[hour].top <= 4 * amounts.max_amount
+      and scales[hour].top < (1 << 32) * scales[hour].step
+      and (hour == 0 or scales[hour].step % scales[hour - 1].step == 0)
+  }
+
+  claim never panics
+  claim terminates
   claim result.cells.size == scales.size and 0 <= result.worst_error <= 2 * amounts.max_amount
   claim is_track_of(forecast.history(location), scales, result)
   claim every other: History, tolerance: Int {

@@ -16,15 +16,24 @@ pub data History { rain: List<Int>, snow: List<Int> }
 // Returns a rounding whose worst error is as small as any rounding's can be.
 pub fn closest(exact: History, scales: [Scale]) -> History {
   require exact.rain.size == scales.size and exact.snow.size == scales.size
+  proved require is_in_range(exact, scales)
+  claim never panics
+  claim terminates
   claim exact.rounds_to(result, scales, worst_error(exact, result))
+  claim are_up_to(result.rain, largest) and are_up_to(result.snow, largest)
   claim worst_error(exact, result) <= 2 * max_amount
   claim every other: History, tolerance: Int {
     if 0 <= tolerance < worst_error(exact, result) { not exact.rounds_to(other, scales, tolerance) }
   }
 
+  spec zeros = List.filled(scales.size, 0)
+  prove exact.rounds_to(History { rain: zeros, snow: zeros }, scales, 2 * max_amount)
   var best = within(exact, scales, 2 * max_amount) else panic("all zeros is a rounding")
   var error = worst_error(exact, best), too_small = -1, tries = 0
   while too_small + 1 < error {
+    decreases error - too_small
+    invariant tries + error - too_small <= 2 * max_amount + 1
+    invariant are_up_to(best.rain, largest) and are_up_to(best.snow, largest)
     invariant too_small >= -1
       and error <= 2 * max_amount
       and error == worst_error(exact, best)
@@ -53,6 +62,12 @@ pub fn worst_error(exact: History, rounded: History) -> Int {
   proved require exact.snow.size == exact.rain.size
     and rounded.rain.size == exact.rain.size
     and rounded.snow.size == exact.rain.size
+  proved require are_up_to(exact.rain, largest)
+    and are_up_to(exact.snow, largest)
+    and are_up_to(rounded.rain, largest)
+    and are_up_to(rounded.snow, largest)
+  claim never panics
+  claim terminates
   claim result >= 0
   claim every hour in 0..exact.rain.size { error_at(exact, rounded, hour) <= result }
   claim result == 0 or any hour in 0..exact.rain.size { error_at(exact, rounded, hour) == result }
@@ -71,6 +86,13 @@ pub fn worst_error(exact: History, rounded: History) -> Int {
 // ones, or none if there's no such rounding.
 pub fn within(exact: History, scales: [Scale], tolerance: Int) -> History? {
   require exact.rain.size == scales.size and exact.snow.size == scales.size
+  proved require is_in_range(exact, scales) and tolerance <= 2 * max_amount
+  claim never panics
+  claim terminates
+  claim if result is some(rounded) {
+    are_up_to(rounded.rain, largest) and are_up_to(rounded.snow, largest)
+  }
+
   claim if result is some(rounded) { exact.rounds_to(rounded, scales, tolerance) }
   claim if result is none and tolerance >= 0 {
     every other: History { not exact.rounds_to(other, scales, tolerance) }
@@ -111,10 +133,15 @@ pub fn within(exact: History, scales: [Scale], tolerance: Int) -> History? {
 
 // Rounds one part to the nearest steps. A dry spell takes the step of its last hour, the coarsest.
 fn nearest(exact: [Int], scales: [Scale]) -> List<Int> {
-  claim on_steps(scales, result)
+  proved require exact.size == scales.size and are_up_to(exact, max_amount) and are_nested(scales)
+  claim never panics
+  claim terminates
+  claim on_steps(scales, result) and are_up_to(result, largest)
 
   var rounded = List.filled(scales.size, 0)
   for hour in reverse 0..scales.size {
+    invariant on_steps(scales, rounded) and are_up_to(rounded, largest)
+
     is_next_dry = hour + 1 < scales.size and exact[hour + 1] == exact[hour]
     rounded[hour] = scales[hour].nearest(if is_next_dry { rounded[hour + 1] } else { exact[hour] })
   }
@@ -137,6 +164,16 @@ fn Repairs.settle(self, edit up: List<Int>, edit down: List<Int>) -> Bool {
     and @aim.size == @scales.size
     and @tolerance >= 0
   proved require on_steps(@scales, up) and on_steps(@scales, down)
+  proved require are_up_to(@rising, max_amount)
+    and are_up_to(@falling, max_amount)
+    and are_up_to(@aim, largest)
+    and are_up_to(up, largest)
+    and are_up_to(down, largest)
+    and @tolerance <= 2 * max_amount
+    and are_nested(@scales)
+  claim never panics
+  claim terminates
+  claim if result { are_up_to(up, largest) and are_up_to(down, largest) }
   claim if result {
     is_rounding(@rising, @falling, @scales, @tolerance, up, down)
   }
@@ -152,13 +189,19 @@ fn Repairs.settle(self, edit up: List<Int>, edit down: List<Int>) -> Bool {
   var is_forward = false
   loop {
     invariant on_steps(@scales, up) and on_steps(@scales, down)
+    invariant are_up_to(up, largest) and are_up_to(down, largest)
+    decreases room(up, down)
 
+    spec room_before = room(up, down)
     var is_settled = true
     for turn in 0..hours {
       invariant every a: List<Int>, b: List<Int> {
         if @lies_ahead(old up, old down, a, b) { is_below(up, a) and is_below(b, down) }
       }
 
+      invariant up.size == hours and down.size == hours
+      invariant are_up_to(up, largest) and are_up_to(down, largest)
+      invariant room(up, down) <= room_before - if is_settled { 0 } else { 1 }
       invariant if is_settled {
         every hour in 0..hours {
           if (if is_forward { hour < turn } else { hour >= hours - turn }) {

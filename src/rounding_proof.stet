@@ -44,3 +44,25 @@ spec fn Repairs.is_settled_at(self, up: [Int], down: [Int], hour: Int) -> Bool {
       or (down[hour] <= down[hour + 1]
         and (@rising[hour + 1] != @rising[hour] or up[hour + 1] <= up[hour])))
 }
+
+// No depth that the search keeps is larger, which leaves an Int room for their sums.
+const largest = 4 * max_amount
+
+// What the search needs so as not to overflow.
+pub spec fn is_in_range(exact: History, scales: [Scale]) -> Bool {
+  are_up_to(exact.rain, max_amount) and are_up_to(exact.snow, max_amount) and are_nested(scales)
+}
+
+spec fn are_up_to(depths: [Int], most: Int) -> Bool {
+  every hour in 0..depths.size { 0 <= depths[hour] <= most }
+}
+
+spec fn are_nested(scales: [Scale]) -> Bool {
+  every hour in 0..scales.size {
+    0 <= scales[hour].top <= largest
+      and (hour == 0 or scales[hour].step % scales[hour - 1].step == 0)
+  }
+}
+
+// How far repairs could still go. Each one uses some of it, so they come to an end.
+spec fn room(up: [Int], down: [Int]) -> Int { up.sum(depth => largest - depth) + down.sum() }

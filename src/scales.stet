@@ -24,7 +24,7 @@ pub data Scale {
 // Returns the finest scale that reaches `wettest`.
 pub fn fitting(wettest: Total, bits: Bits) -> Scale {
   claim result.top == ((1 << bits) - 1) * result.step and result.top >= wettest
-  claim is_power_of_two(result.step)
+  claim is_power_of_two(result.step) and result.top <= 4 * max_amount
   claim every other: Int {
     if is_power_of_two(other) and ((1 << bits) - 1) * other >= wettest { result.step <= other }
   }
@@ -35,6 +35,7 @@ pub fn fitting(wettest: Total, bits: Bits) -> Scale {
   largest_code = (1 << bits) - 1
   var step = finest_step
   while largest_code * step < wettest {
+    invariant largest_code * step <= 4 * max_amount
     invariant is_power_of_two(step) and step >= finest_step
     invariant every other: Int {
       if is_power_of_two(other) and other < step { largest_code * other < wettest }
