@@ -131,6 +131,11 @@ fn run(options: Options) {
     out == options.out.path() and packing.pack(forecast, _, _) returned packed
   }
 
+  claim before save(out, _, _) {
+    io.is_same_file(out, options.rain.path()) returned false
+      and io.is_same_file(out, options.snow.path()) returned false
+  }
+
   claim after packing.pack returned _ { save called }
   claim if succeeds { save returned _ }
 
@@ -165,6 +170,7 @@ fn run(options: Options) {
 
 fn main() -> u8 {
   claim never uses files except [run]
+  claim before run(options) { cli.read<Options> returned options }
 
   // Once the options are read, 1 means just that the budget was refused, and 0 that all was saved.
   claim cli.read<Options> failed _ or (result == 1) == (packing.pack failed _)

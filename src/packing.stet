@@ -42,6 +42,16 @@ pub fn pack(forecast: Forecast, bits: Bits, limit: Limit) -> Packing {
       and promises.are_kept(forecast, result, limit)
   }
 
+  // Each location is as close as it can be, however loose the limit is.
+  claim if succeeds {
+    every location, track in result.tracks {
+      promises.none_is_closer(forecast, bits, location, track.worst_error)
+        and every hour in 0..forecast.hours.size {
+          promises.are_kept_at(forecast, result, track.worst_error, location, hour)
+        }
+    }
+  }
+
   // It only refuses if no rounding on its scales could meet the limit.
   claim if fails OverLimit { least_error, location } {
     0 <= location < forecast.locations
@@ -80,18 +90,18 @@ pub fn pack(forecast: Forecast, bits: Bits, limit: Limit) -> Packing {
   }
 
   prove promises.are_kept(forecast, packing, allowed)
-  if least_error > limit {
-    proof none_is_closer(
-      forecast,
-      bits,
-      packing.scales,
-      forecast.history(worst),
-      worst,
-      least_error,
-    )
-    fail OverLimit { least_error, location: worst }
+  prove every location, track in packing.tracks {
+    promises.none_is_closer(forecast, bits, location, track.worst_error)
+      and every hour in 0..forecast.hours.size {
+        promises.are_kept_at(forecast, packing, track.worst_error, location, hour)
+      }
+  } by {
+    exact = forecast.history(location)
+    none_is_closer(forecast, bits, packing.scales, exact, location, track.worst_error)
+    keeps_promises(forecast, exact, packing, track.worst_error, location)
   }
 
+  if least_error > limit { fail OverLimit { least_error, location: worst } }
   packing
 }
 
