@@ -160,3 +160,9 @@ for budget in range(1, 33):
     for kind in KINDS:
         print(f"{budget} bits, {kind}")
         check(random.Random(f"{budget} {kind}"), budget, *kind)
+
+# Large enough for counts in the thousands, and for errors whose sum in the program's own units
+# doesn't fit in 64 bits.
+for budget, kind in (4, (101, 103, 3, 1, 80 * 10**6)), (1, (23, 29, 8, 10**9, 10**12)):
+    print(f"{budget} bits, {kind}")
+    check(random.Random(budget), budget, *kind)
