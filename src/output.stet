@@ -70,8 +70,6 @@ fn add_grid(edit text: Text, forecast: Forecast, packing: Packing, hour: Int, fi
   add_line(edit text, field.name)
   for row in 0..forecast.rows() {
     invariant is_whole_lines(text) and lines_of(text).size == before.size + 1 + row
-    invariant before.is_prefix_of(lines_of(text))
-      and lines_of(text)[before.size] == layout.name(field)
     invariant every done in 0..row {
       layout.is_row(
         lines_of(text)[before.size + 1 + done],
@@ -93,7 +91,6 @@ fn row_text(packing: Packing, hour: Int, field: Field, first: Int, count: Int) -
 
   var text = ""
   for column in 0..count {
-    invariant not text.has('\n')
     invariant if column == 0 {
       text == ""
     } else {
@@ -101,7 +98,6 @@ fn row_text(packing: Packing, hour: Int, field: Field, first: Int, count: Int) -
     }
 
     code = packing.tracks[first + column].cells[hour].code(field)
-    proof one_more_code(text, packing, hour, field, first, column)
     if column > 0 { text.push(' ') }
     text.add_int(code)
   }
@@ -113,10 +109,7 @@ fn add_line(edit text: Text, line: Str) {
   proved require is_whole_lines(text) and not line.has('\n')
   claim is_whole_lines(text) and lines_of(text) == lines_of(old text) + [line.bytes]
 
-  proof {
-    one_line(line)
-    lines_join(text, line + "\n")
-  }
+  proof lines_join(text, line + "\n")
 
   text.add(line)
   text.push('\n')

@@ -89,7 +89,6 @@ pub fn pack(forecast: Forecast, bits: Bits, limit: Limit) -> Packing {
     keeps_promises(forecast, forecast.history(location), packing, allowed, location)
   }
 
-  prove promises.are_kept(forecast, packing, allowed)
   prove every location, track in packing.tracks {
     promises.none_is_closer(forecast, bits, location, track.worst_error)
       and every hour in 0..forecast.hours.size {

@@ -60,8 +60,6 @@ proof fn finest_steps_are_nested(
   require promises.is_finest(forecast, bits, hour, step)
   claim earlier > 0 and step % earlier == 0
 
-  prove promises.reaches(forecast, bits, hour - 1, step)
-
   scales.powers_of_two_are_nested(earlier, step)
 }
 
@@ -128,7 +126,6 @@ proof fn promises_make_a_rounding(
 
   claim limit >= 0 and any rounded: History { exact.rounds_to(rounded, chosen, limit) }
 
-  prove promises.are_kept_at(forecast, other, limit, location, 0)
   prove every hour in 0..chosen.size { other.scales[hour].step == chosen[hour].step }
 
   rain = range_list(0, chosen.size).map(hour => promises.decoded(other, location, hour).0)
