@@ -18,7 +18,9 @@
 3. Rain plus snow equals total precipitation in every cell.
 4. Every integer fits in the bit budget, and decodes to within the error limit of the exact total.
 5. If the budget can't meet the limit, the command says so and writes nothing.
-6. It doesn't refuse a budget that could have met the limit on its scales.
+6. It doesn't refuse a budget that could have met the limit on its scales, and the least error that
+   it names can be reached.
+7. The steps are nested powers of two, each the finest that fits its hour.
 
 ## Other rules
 - Each location gets the least worst error that it can have, so the limit only decides whether the

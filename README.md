@@ -60,16 +60,49 @@ are all exact in 64-bit floats.
 
 ## What's proved, and what isn't
 
-These are proved of the integers that the command saves, for any forecast that it has read
-(src/promises.stet):
+These are proved for any forecast that the command has read, at every budget.
+
+**The integers** (src/promises.stet, and `pack` in src/packing.stet)
 - Decoded rain and snow never decrease, so neither does their sum.
 - If no rain fell in an hour, none is decoded, and the same goes for snow.
-- The total's integer is the rain's plus the snow's, and it fits in the bit budget.
+- The rain's integer plus the snow's fits in the bit budget.
 - Rain, snow and their total are each within the error limit. Nothing is saved otherwise.
-- If it refuses a budget, no rounding on the chosen scales could have beaten the error that it
-  found, which is over the limit.
+- Each hour's step is the finest power of two, from 2^-20 mm up, at which the largest integer
+  reaches that hour's wettest total. It's a multiple of the step before.
+- Each location has the least worst error that those steps allow.
+- Packing always ends, and never overflows or panics. That doesn't say how long it takes.
 
-Only tested: reading the input, choosing the finest nested scales, laying the integers out as text,
-the comparison and the messages, that a crash leaves no partial file, and that the search ends. The
-search is also tested against trying every rounding, and test/storm.py checks a packed file from
-outside. slow/full_size.sh does that at full size. Overflow is checked at run time.
+**A refusal** (`pack`, and `run` and `main` in src/main.stet)
+- The command refuses a budget, and exits with 1, just when no integers on those steps could keep
+  the rules above within the limit. It then writes no file. Other steps might do better (NOTES.md).
+- The least error that it names can be reached everywhere, and can't be beaten at the row and column
+  that it names. It's shown rounded up to six places, and works as `--max-error`.
+- Otherwise it goes on to save the grids at `--out`, having checked that that's neither input. A run
+  that exits with 0, other than for `--help`, has saved them.
+
+**The text** (src/layout.stet, and `whole_text` in src/output.stet)
+- Split into lines and words, the output has the header, and each hour's number, step and three
+  grids, in order, and nothing else. The step's decimal is exact.
+- Each word reads back as the integer for its row and column, and the total's is the rain's plus the
+  snow's.
+
+**The input** (src/amounts.stet, src/grids.stet and src/forecast.stet)
+- A number that's in range is converted exactly, and any other is refused.
+- A forecast is only accepted if its hours increase, its grids have one shape and no total
+  decreases. The rain comes from the first file and the snow from the second.
+
+The proofs start at the grids that were read, and stop at the text that's handed over to be saved.
+They assume that Stet's standard library keeps its own claims. These jobs are only tested:
+- Parsing the options, accepting every valid input file, and putting its numbers in the right cells.
+- Getting the text onto the disk, and that a crash leaves no partial file.
+- That decoding is exact in 64-bit floats.
+- The report, and the wording of messages. Only two small parts of the report are proved: that
+  independent rounding goes to the nearest step, and that a mean is rounded up.
+
+Reading, writing the text and reporting aren't proved to end, and their overflows and indexes are
+checked at run time.
+
+Two scripts check the built program from outside. test/budgets.py works out the steps, the rules and
+every figure of the report again in exact fractions, at each budget from 1 to 32 bits. test/storm.py
+checks a larger file in floats, and slow/full_size.sh does that at full size. The search is also
+tested against trying every rounding.
