@@ -77,8 +77,8 @@ These are proved for any forecast that the command has read, at every budget.
   the rules above within the limit. It then writes no file. Other steps might do better (NOTES.md).
 - The least error that it names can be reached everywhere, and can't be beaten at the row and column
   that it names. It's shown rounded up to six places, and works as `--max-error`.
-- Otherwise it goes on to save the grids at `--out`, having checked that that's neither input. A run
-  that exits with 0, other than for `--help`, has saved them.
+- Otherwise it goes on to save the grids at `--out`, having checked that that's neither input. With
+  valid options, it only exits with 0 if they were saved.
 
 **The text** (src/layout.stet, and `whole_text` in src/output.stet)
 - Split into lines and words, the output has the header, and each hour's number, step and three
@@ -87,7 +87,7 @@ These are proved for any forecast that the command has read, at every budget.
   snow's.
 
 **The input** (src/amounts.stet, src/grids.stet and src/forecast.stet)
-- A number that's in range is converted exactly, and any other is refused.
+- A number that's in range, with at most six places, is converted exactly. Any other is refused.
 - A forecast is only accepted if its hours increase, its grids have one shape and no total
   decreases. The rain comes from the first file and the snow from the second.
 

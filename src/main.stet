@@ -136,6 +136,8 @@ fn run(options: Options) {
       and io.is_same_file(out, options.snow.path()) returned false
   }
 
+  // It doesn't stop partway, unless something fails.
+  claim after read_forecast returned _ { packing.pack called }
   claim after packing.pack returned _ { save called }
   claim if succeeds { save returned _ }
 
@@ -170,7 +172,9 @@ fn run(options: Options) {
 
 fn main() -> u8 {
   claim never uses files except [run]
+  claim cli.read<Options> called
   claim before run(options) { cli.read<Options> returned options }
+  claim after cli.read<Options> returned _ { run called }
 
   // Once the options are read, 1 means just that the budget was refused, and 0 that all was saved.
   claim cli.read<Options> failed _ or (result == 1) == (packing.pack failed _)
