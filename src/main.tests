@@ -91,6 +91,16 @@ test "the least error works as a limit, even if it's more than any input" with s
   })
 }
 
+test "a limit that 2 bits meet isn't refused with 3" with scenarios {
+  with_tool(() => {
+    // With 3 bits the first hour's largest code is 7 mm, so its rain can't be rounded up to 8.
+    write_file("rain", "hour 1\n7 0\nhour 2\n7 24\n")
+    write_file("snow", "hour 1\n0 0\nhour 2\n0 0\n")
+    expect run_command("rain snow -b 2 -e 1 -o two").exit_code == 0
+    expect run_command("rain snow -b 3 -e 1 -o three").exit_code == 0
+  })
+}
+
 test "bad options and input write nothing" with scenarios {
   with_tool(() => {
     write_file("melting", "hour 1\n2\nhour 2\n1\n")
