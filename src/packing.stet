@@ -104,6 +104,12 @@ pub fn pack(forecast: Forecast, bits: Bits, limit: Limit) -> Packing {
   packing
 }
 
+// Whatever steps are chosen, a user never loses by allowing more bits.
+pub proof fn more_bits_are_never_worse(forecast: Forecast, fewer: Bits, more: Bits, limit: Limit) {
+  require fewer <= more
+  claim if pack(forecast, fewer, limit) succeeds { pack(forecast, more, limit) succeeds }
+}
+
 // Rain, snow and their total share each hour's scale, so that their codes add up.
 fn scales_for(forecast: Forecast, bits: Bits) -> List<Scale> {
   claim promises.are_finest_nested(forecast, bits, result)
