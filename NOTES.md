@@ -3,8 +3,8 @@
 ## Open questions about the spec
 - **Which scales may be used?** The spec only says "nested". Here each hour's step is a power of two
   of a millimetre: the finest at which that hour's wettest total fits in the bits. "The budget can't
-  meet the limit" means that no rounding on those steps can. Other steps, or an offset for each
-  hour, might get by with a bit less.
+  meet the limit" means that no rounding on those steps can, with that many bits or fewer. Other
+  steps, or an offset for each hour, might get by with a bit less.
 - **What does the error limit measure?** Here it's the largest difference, in millimetres, between a
   decoded and an exact running total, for rain, snow and total precipitation alike. An hour's own
   amount is the difference of two totals, so it can be off by twice the limit.
@@ -19,8 +19,8 @@
 4. Every integer fits in the bit budget, and decodes to within the error limit of the exact total.
 5. If the budget can't meet the limit, the command says so and writes nothing.
 6. It doesn't refuse a budget that could have met the limit on its scales, and the least error that
-   it names can be reached.
-7. The steps are nested powers of two, each the finest that fits its hour.
+   it names can be reached. A larger budget never refuses a limit that a smaller one meets.
+7. The steps are nested powers of two, each the finest that fits its hour in the file's bits.
 
 ## Other rules
 - Each location gets the least worst error that it can have, so the limit only decides whether the

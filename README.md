@@ -55,6 +55,9 @@ The output has the lines `bits`, `rows` and `columns`, and then three grids for 
     4 9 39
     24 7 18
 
+`bits` is the budget, unless fewer bits give a smaller worst error, which happens now and then on a
+small grid. Then the file and the whole report use those.
+
 To decode, multiply by the hour's step. Steps are powers of two, so decoding, adding and subtracting
 are all exact in 64-bit floats.
 
@@ -65,18 +68,22 @@ These are proved for any forecast that the command has read, at every budget.
 **The integers** (src/promises.stet, and `pack` in src/packing.stet)
 - Decoded rain and snow never decrease, so neither does their sum.
 - If no rain fell in an hour, none is decoded, and the same goes for snow.
-- The rain's integer plus the snow's fits in the bit budget.
+- The rain's integer plus the snow's fits in the file's bits, which are within the budget.
 - Rain, snow and their total are each within the error limit. Nothing is saved otherwise.
 - Each hour's step is the finest power of two, from 2^-20 mm up, at which the largest integer
   reaches that hour's wettest total. It's a multiple of the step before.
 - Each location has the least worst error that those steps allow.
+- No other number of bits within the budget has a smaller worst error on its own steps, and a tie
+  goes to the most bits. So a larger budget never refuses a limit that a smaller one meets.
 - Packing always ends, and never overflows or panics. That doesn't say how long it takes.
 
 **A refusal** (`pack`, and `run` and `main` in src/main.stet)
-- The command refuses a budget, and exits with 1, just when no integers on those steps could keep
-  the rules above within the limit. It then writes no file. Other steps might do better (NOTES.md).
-- The least error that it names can be reached everywhere, and can't be beaten at the row and column
-  that it names. It's shown rounded up to six places, and works as `--max-error`.
+- The command refuses a budget, and exits with 1, just when no integers could keep the rules above
+  within the limit, in that many bits or fewer. It then writes no file. Steps other than the finest
+  powers of two can do better (NOTES.md).
+- The least error that it names can be reached, and can't be beaten under those rules. With the best
+  number of bits, the row and column that it names can't do better. The error is shown rounded up to
+  six places, and works as `--max-error`.
 - Otherwise it goes on to save the grids at `--out`, having checked that that's neither input. With
   valid options, it only exits with 0 if they were saved.
 

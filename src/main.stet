@@ -114,8 +114,8 @@ fn run(options: Options) {
   // Nothing is saved unless it keeps every promise, within the budget and the limit that were
   // given.
   claim before save(_, saved_forecast, saved) {
-    saved.bits == options.bits
-      and promises.are_finest_nested(saved_forecast, options.bits, saved.scales)
+    saved.bits <= options.bits
+      and promises.are_finest_nested(saved_forecast, saved.bits, saved.scales)
       and amounts.read_limit(options.max_error) is some(max_error)
       and promises.are_kept(saved_forecast, saved, max_error)
   }

@@ -98,6 +98,8 @@ test "a limit that 2 bits meet isn't refused with 3" with scenarios {
     write_file("snow", "hour 1\n0 0\nhour 2\n0 0\n")
     expect run_command("rain snow -b 2 -e 1 -o two").exit_code == 0
     expect run_command("rain snow -b 3 -e 1 -o three").exit_code == 0
+    expect read_file("three") == read_file("two")
+    expect run_command("rain snow -b 3 -e 0.5 -o three").stderr.contains("possible is 1.000000 mm")
   })
 }
 

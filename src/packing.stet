@@ -31,62 +31,113 @@ pub data Track { cells: List<Cell>, worst_error: Int }
 // It has a scale for each hour, and a track for each location.
 pub data Packing { bits: Bits, scales: List<Scale>, tracks: List<Track> }
 
-// No rounding of this location has a worst error below `least_error`.
+// The best packing within the budget has its worst error, `least_error`, at this location.
 pub data OverLimit { least_error: Int, location: Int }
 
 // The limit only decides whether this fails. The codes are as close as they can be in any case.
-pub fn pack(forecast: Forecast, bits: Bits, limit: Limit) -> Packing {
+pub fn pack(forecast: Forecast, budget: Bits, limit: Limit) -> Packing {
   claim if succeeds {
-    result.bits == bits
-      and promises.are_finest_nested(forecast, bits, result.scales)
+    result.bits <= budget
+      and promises.are_finest_nested(forecast, result.bits, result.scales)
       and promises.are_kept(forecast, result, limit)
   }
 
   // Each location is as close as it can be, however loose the limit is.
+  claim if succeeds { promises.is_closest_everywhere(forecast, result) }
+
+  // No other number of bits within the budget would be closer, and no larger one as close.
   claim if succeeds {
-    every location, track in result.tracks {
-      promises.none_is_closer(forecast, bits, location, track.worst_error)
-        and every hour in 0..forecast.hours.size {
-          promises.are_kept_at(forecast, result, track.worst_error, location, hour)
-        }
+    any error: Int {
+      promises.are_kept(forecast, result, error)
+        and promises.are_best_bits(forecast, budget, result.bits, error)
     }
   }
 
-  // It only refuses if no rounding on its scales could meet the limit.
+  // The error that it names can be reached, and can't be beaten.
   claim if fails OverLimit { least_error, location } {
     0 <= location < forecast.locations
       and limit < least_error <= 2 * amounts.max_amount
-      and every other: History, tolerance: Int {
-        if 0 <= tolerance < least_error {
-          not forecast.history(location).rounds_to(other, scales_for(forecast, bits), tolerance)
-        }
+      and any bits: Bits {
+        promises.are_best_bits(forecast, budget, bits, least_error)
+          and promises.can_be_kept(forecast, bits, least_error)
+          and promises.none_is_closer(forecast, bits, location, least_error)
       }
   }
 
-  // The same in a user's terms, and the error that it names can be reached.
-  claim if fails OverLimit { least_error, location } {
-    promises.none_is_closer(forecast, bits, location, least_error)
-      and promises.can_be_kept(forecast, bits, least_error)
+  // It refuses exactly when the limit can't be met.
+  claim fails == not any bits: Bits {
+    bits <= budget and promises.can_be_kept(forecast, bits, limit)
   }
 
-  // It refuses exactly when the limit can't be met.
-  claim fails == not promises.can_be_kept(forecast, bits, limit)
+  claim never panics
+  claim terminates
 
+  best = best_attempt(forecast, budget)
+  if best.error > limit {
+    fail OverLimit { least_error: best.error, location: best.location }
+  }
+
+  take best.packing
+}
+
+// Whatever steps are chosen, a user never loses by allowing more bits.
+pub proof fn more_bits_are_never_worse(forecast: Forecast, fewer: Bits, more: Bits, limit: Limit) {
+  require fewer <= more
+  claim if pack(forecast, fewer, limit) succeeds { pack(forecast, more, limit) succeeds }
+}
+
+// A packing, its worst error, and a location that has it.
+data Attempt { packing: Packing, error: Int, location: Int }
+
+// Fewer bits are sometimes closer. A total that has stopped growing has to go on a later hour's
+// step, and on its own hour's finest step there may be no code left to round it up to.
+fn best_attempt(forecast: Forecast, budget: Bits) -> Attempt {
+  claim is_attempt(forecast, result)
+  claim promises.are_best_bits(forecast, budget, result.packing.bits, result.error)
+  claim never panics
+  claim terminates
+
+  var best = attempt(forecast, budget), hardest = best.location
+  for bits in reverse 1..budget {
+    invariant is_attempt(forecast, best) and 0 <= hardest < forecast.locations
+    invariant bits <= best.packing.bits <= budget
+    invariant every tried: Bits {
+      if bits <= tried <= budget {
+        promises.is_out_of_reach(
+          forecast,
+          tried,
+          if tried > best.packing.bits { best.error } else { best.error - 1 },
+        )
+      }
+    }
+
+    // One location nearly always shows that these bits are no better, which saves packing the rest.
+    if least_error_at(forecast, bits, hardest) >= best.error { continue }
+    other = attempt(forecast, bits)
+    hardest = other.location
+    if other.error < best.error { best = other }
+  }
+
+  best
+}
+
+fn attempt(forecast: Forecast, bits: Bits) -> Attempt {
+  claim result.packing.bits == bits and is_attempt(forecast, result)
+  claim promises.is_out_of_reach(forecast, bits, result.error - 1)
   claim never panics
   claim terminates
 
   scales = scales_for(forecast, bits)
   tracks = parallel.filled_by(forecast.locations, location => track(forecast, scales, location))
   worst = tracks.find_max_by(track => track.worst_error) else panic("a forecast has locations")
-  least_error = tracks[worst].worst_error
+  error = tracks[worst].worst_error
   packing = Packing { bits, scales, tracks }
-  spec allowed = max(least_error, limit)
   prove every location in 0..forecast.locations {
     every hour in 0..forecast.hours.size {
-      promises.are_kept_at(forecast, packing, allowed, location, hour)
+      promises.are_kept_at(forecast, packing, error, location, hour)
     }
   } by {
-    keeps_promises(forecast, forecast.history(location), packing, allowed, location)
+    keeps_promises(forecast, forecast.history(location), packing, error, location)
   }
 
   prove every location, track in packing.tracks {
@@ -100,14 +151,19 @@ pub fn pack(forecast: Forecast, bits: Bits, limit: Limit) -> Packing {
     keeps_promises(forecast, exact, packing, track.worst_error, location)
   }
 
-  if least_error > limit { fail OverLimit { least_error, location: worst } }
-  packing
+  Attempt { packing, error, location: worst }
 }
 
-// Whatever steps are chosen, a user never loses by allowing more bits.
-pub proof fn more_bits_are_never_worse(forecast: Forecast, fewer: Bits, more: Bits, limit: Limit) {
-  require fewer <= more
-  claim if pack(forecast, fewer, limit) succeeds { pack(forecast, more, limit) succeeds }
+fn least_error_at(forecast: Forecast, bits: Bits, location: Int) -> Int {
+  require 0 <= location < forecast.locations
+  claim promises.is_out_of_reach(forecast, bits, result - 1)
+  claim never panics
+  claim terminates
+
+  scales = scales_for(forecast, bits)
+  error = track(forecast, scales, location).worst_error
+  proof none_is_closer(forecast, bits, scales, forecast.history(location), location, error)
+  error
 }
 
 // Rain, snow and their total share each hour's scale, so that their codes add up.

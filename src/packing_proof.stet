@@ -1,6 +1,16 @@
 // Why the rules of a rounding give the user's promises.
 part of packing
 
+spec fn is_attempt(forecast: Forecast, attempt: Attempt) -> Bool {
+  packing = attempt.packing
+  0 <= attempt.location < forecast.locations
+    and 0 <= attempt.error <= 2 * amounts.max_amount
+    and promises.are_finest_nested(forecast, packing.bits, packing.scales)
+    and promises.are_kept(forecast, packing, attempt.error)
+    and promises.is_closest_everywhere(forecast, packing)
+    and promises.none_is_closer(forecast, packing.bits, attempt.location, attempt.error)
+}
+
 spec fn is_track_of(exact: History, scales: [Scale], track: Track) -> Bool {
   track.cells.size == scales.size
     and rounding.is_rounding(

@@ -57,6 +57,32 @@ pub spec fn can_be_kept(forecast: Forecast, bits: Bits, limit: Int) -> Bool {
   }
 }
 
+// No codes in these bits keep every promise within the error, or within any less.
+pub spec fn is_out_of_reach(forecast: Forecast, bits: Bits, error: Int) -> Bool {
+  every limit: Int {
+    if limit <= error { not can_be_kept(forecast, bits, limit) }
+  }
+}
+
+// The bits are within the budget. No others in it get below the error, and no more get down to it.
+pub spec fn are_best_bits(forecast: Forecast, budget: Bits, bits: Bits, error: Int) -> Bool {
+  bits <= budget and every other: Bits {
+    if other <= budget {
+      is_out_of_reach(forecast, other, if other > bits { error } else { error - 1 })
+    }
+  }
+}
+
+// Each location has the least worst error that the packing's steps allow.
+pub spec fn is_closest_everywhere(forecast: Forecast, packing: Packing) -> Bool {
+  every location, track in packing.tracks {
+    none_is_closer(forecast, packing.bits, location, track.worst_error)
+      and every hour in 0..forecast.hours.size {
+        are_kept_at(forecast, packing, track.worst_error, location, hour)
+      }
+  }
+}
+
 // These return rain and snow, which are both 0 before the first hour.
 pub spec fn exact(forecast: Forecast, location: Int, hour: Int) -> (Int, Int) {
   if not (0 <= hour < forecast.hours.size and 0 <= location < forecast.locations) { return (0, 0) }
