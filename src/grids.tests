@@ -37,6 +37,15 @@ test "a line that isn't text is refused" {
   expect reader.add_line([255]) fails Invalid { message: "line 1: it isn't UTF-8 text" }
 }
 
+test "a comment in Latin-1 is skipped" {
+  var reader = Reader.new()
+  for line in [concat(["# Jyv", [0xe4], "skyl", [0xe4]]), concat(["hour 1"]), concat(["2"])] {
+    reader.add_line(line)
+  }
+
+  expect reader.finish().grids == series_of("hour 1\n2").grids
+}
+
 test "damaged input is refused, or else is still a series" (position: u16, new_byte: u8?) {
   var input = copy "# rain\nhour 1\n0 1.5\n2 3\nhour 2\n0 1.5\n2e1 4\n".bytes
   index = Int(position) % input.size
