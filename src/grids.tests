@@ -46,6 +46,14 @@ test "a comment in Latin-1 is skipped" {
   expect reader.finish().grids == series_of("hour 1\n2").grids
 }
 
+test "a comment changes nothing, whatever it holds and wherever it is" (comment: List<u8>) {
+  text = "hour 1\n0 1\n2 3\nhour 2\n0 1\n4 5"
+  var lines = text.lines().map(line => copy line.bytes), reader = Reader.new()
+  lines.insert(each(0..=lines.size), concat([each("#", " \t#"), comment]))
+  for line in lines { reader.add_line(line) }
+  expect reader.finish().grids == series_of(text).grids
+}
+
 test "damaged input is refused, or else is still a series" (position: u16, new_byte: u8?) {
   var input = copy "# rain\nhour 1\n0 1.5\n2 3\nhour 2\n0 1.5\n2e1 4\n".bytes
   index = Int(position) % input.size
