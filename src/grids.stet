@@ -41,8 +41,9 @@ pub fn Reader.new() -> Reader { Reader {} }
 
 pub fn Reader.add_line(edit self, bytes: [u8]) {
   @line_number += 1
-  line = (bytes.utf8() else fail @invalid("it isn't UTF-8 text")).trim()
-  if line.is_empty() or line.starts_with("#") { return }
+  trimmed = bytes.trim()
+  if trimmed.is_empty() or trimmed.starts_with("#") { return }
+  line = trimmed.utf8() else fail @invalid("it isn't UTF-8 text")
   if line.strip_prefix("hour") is some(number) {
     @start_hour(number.trim())
   } else {
