@@ -99,7 +99,6 @@ fn best_attempt(forecast: Forecast, budget: Bits) -> Attempt {
 
   var best = attempt(forecast, budget), hardest = best.location
   for bits in reverse 1..budget {
-    invariant is_attempt(forecast, best) and 0 <= hardest < forecast.locations
     invariant bits <= best.packing.bits <= budget
     invariant every tried: Bits {
       if bits <= tried <= budget {

@@ -136,18 +136,12 @@ proof fn promises_make_a_rounding(
 
   claim limit >= 0 and any rounded: History { exact.rounds_to(rounded, chosen, limit) }
 
-  prove every hour in 0..chosen.size { other.scales[hour].step == chosen[hour].step }
-
   rain = range_list(0, chosen.size).map(hour => promises.decoded(other, location, hour).0)
   snow = range_list(0, chosen.size).map(hour => promises.decoded(other, location, hour).1)
   prove every hour in 0..chosen.size {
     (exact.rain[hour] != 0 or rain[hour] == 0) and (exact.snow[hour] != 0 or snow[hour] == 0)
   } by {
     none_before_the_first_fall(forecast, other, limit, location, hour)
-  }
-
-  prove every hour in 0..chosen.size {
-    0 <= rain[hour] <= 3 * amounts.max_amount and 0 <= snow[hour] <= 3 * amounts.max_amount
   }
 
   prove rounding.is_rounding(exact.rain, exact.snow, chosen, limit, rain, snow)
