@@ -101,7 +101,7 @@ These are proved for any forecast that the command has read, at every budget.
 The proofs start at the grids that were read, and stop at the text that's handed over to be saved.
 They assume that Stet's standard library keeps its own claims. These jobs are only tested:
 - Parsing the options, accepting every valid input file, and putting its numbers in the right cells.
-- Getting the text onto the disk, and that a crash leaves no partial file.
+- Getting the text onto the disk, and that a crash leaves no partial file at `--out`.
 - That decoding is exact in 64-bit floats.
 - The report, and the wording of messages. Only two small parts of the report are proved: that
   independent rounding goes to the nearest step, and that a mean is rounded up.
