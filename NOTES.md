@@ -1,28 +1,9 @@
 # Notes
 
 ## Open questions about the spec
-- **Which scales may be used?** The spec only says "nested". Here each hour's step is a power of two
-  of a millimetre: the finest at which that hour's wettest total fits in the bits. "The budget can't
-  meet the limit" means that no rounding on those steps can, with that many bits or fewer. Other
-  steps can do much better, so a refusal's "least possible" is only the least on these:
-  - A coarser step in one hour can leave room to round up. With 8 bits, take 7.9 mm that then stays
-    dry, and 604 mm elsewhere in the next hour. The least error is 3.9 mm, where steps of 1/16 and 4
-    would give 0.1 mm. Finding such steps takes a search over all the hours and locations at once.
-  - A finer step can fall just short of the wettest total. With 8 bits, 255.3 mm beside 11 mm gives
-    1 mm, where a step of 1 would give 0.3 mm.
-  - Steps that aren't powers of two could nearly halve the error, and took a quarter off on typical
-    made-up grids. But decoding would no longer be exact in floats.
-- **What does the error limit measure?** Here it's the largest difference, in millimetres, between a
-  decoded and an exact running total, for rain, snow and total precipitation alike. An hour's own
-  amount is the difference of two totals, so it can be off by twice the limit. An early hour can be
-  as far off as the last, however fine its own step is: with 8 bits, 0.9 mm that barely grows
-  decodes to none if 300 mm falls elsewhere later. The alternative is a limit for each hour.
-- **Is an hour dry for rain and snow separately?** Here it is: an hour with rain and no snow decodes
-  to no snow. That's the stricter reading.
-- **Which file format?** The spec names none, so the grids are plain text, and not GRIB or NetCDF.
-- **Should an input have to end with a newline?** Here it needn't, since files made by hand or by a
-  script often don't. So a file that's cut inside its very last number, as from 6.03 to 6, is packed
-  without warning unless that makes the total decrease. Requiring the newline would catch that.
+- **How strict is a packed file's layout?** One "that packing couldn't write" is refused, and here
+  that covers spacing and spelling: an indent, a tab, two spaces, `007`, or a step of `0.50`. The
+  inputs allow all of those, and allowing them here would change no amount.
 
 ## Rules that must always hold
 1. Subtracting one hour from the next never gives negative rain, snow or total precipitation.
@@ -33,8 +14,21 @@
 6. It doesn't refuse a budget that could have met the limit on its scales, and the least error that
    it names can be reached. A larger budget never refuses a limit that a smaller one meets.
 7. The steps are nested powers of two, each the finest that fits its hour in the file's bits.
+8. `amounts` accepts every file that packing writes, and reads it back exactly as packed, so a dry
+   period gives 0.
+9. Whatever file it's given, no printed amount is negative, and rain plus snow equals total in every
+   cell.
+10. However a span is split into periods, their amounts add up exactly to the span's.
 
 ## Other rules
+### Packing
+- A refusal's "least possible" is the least on rule 7's steps. Other steps can do much better: with
+  8 bits, 7.9 mm that then stays dry is 3.9 mm off if 604 mm falls elsewhere in the next hour.
+- There's one error limit, on the running totals of rain, snow and total alike. So an amount between
+  two hours can be off by twice the limit, and an early hour can be as far off as the last.
+- An hour is dry for rain and snow separately: one with rain and no snow decodes to no snow.
+- An input needn't end with a newline. So one that's cut inside its very last number, as from 6.03
+  to 6, is packed without warning unless that makes the total decrease.
 - Each location gets the least worst error that it can have, so the limit only decides whether the
   grids are written, and never changes them. The mean error is kept low, but may not be the least.
 - The budget is 1 to 32 bits for each integer. The finest step is 2^-20 mm.
@@ -49,3 +43,24 @@
 - A run that's killed while saving may leave a hidden file beside the output, which the next save
   removes.
 - The report is printed after the grids are saved, so they stay if it can't be printed.
+
+### Reading amounts back
+- A first argument of `amounts` always means that command, which writes no file. To pack a file of
+  that name, write `./amounts`.
+- `--from` and `--to` are hours in the file, the first before the second. They default to the start,
+  when all totals are 0, and the last hour. `--from 0` is the start if the file has no hour 0.
+- A period ends at each later hour up to `--to`. With `--every N`, they end each N hours after
+  `--from`, and at `--to`. With `--running`, they all begin at `--from`.
+- The start is before a file's hour 0, so `from start to hour 0` is a period. `--every 6` counts the
+  start as hour 0, so its first period is `from start to hour 6`, and includes what hour 0 holds.
+- A needed hour that the file lacks is refused, and the first such is named. None is interpolated.
+- Amounts are exact decimals, with no exponent or trailing zeros.
+- With both `--rain` and `--snow`, it prints only each field's worst error, and its wet and lost
+  amounts. The inputs are checked as for packing, and need the packed file's hours and shape.
+- The whole packed file is checked first, then the hours asked for, and then any inputs. A damaged
+  file is refused at its first wrong line, or its last if it ends early.
+- Line numbers count blank lines and comments, and a last line of either kind needs its newline too.
+  An empty file is refused at line 1. A byte-order mark is skipped, as in the inputs.
+- A packed file's steps needn't be the finest for its integers.
+- A refusal or a bad option exits with 2, with nothing on standard output. Failing to print, as when
+  `head` closes the pipe, exits with 3.
