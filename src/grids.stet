@@ -32,6 +32,11 @@ pub fn Series.into_grids(take self) -> List<Grid> { take @grids }
 
 pub data Invalid { message: Text }
 
+pub fn is_blank_or_comment(line: [u8]) -> Bool {
+  trimmed = line.trim()
+  trimmed.is_empty() or trimmed.starts_with("#")
+}
+
 // Takes a line at a time, since a forecast's text can be larger than its numbers.
 pub type Reader { line_number: Size = 0, columns: Size = 0, grids: List<Grid> = [] }
   claim every at in 0..@grids.size - 1 { @grids[at].depths.size == @grids[0].depths.size }
@@ -41,9 +46,8 @@ pub fn Reader.new() -> Reader { Reader {} }
 
 pub fn Reader.add_line(edit self, bytes: [u8]) {
   @line_number += 1
-  trimmed = bytes.trim()
-  if trimmed.is_empty() or trimmed.starts_with("#") { return }
-  line = trimmed.utf8() else fail @invalid("it isn't UTF-8 text")
+  if is_blank_or_comment(bytes) { return }
+  line = bytes.trim().utf8() else fail @invalid("it isn't UTF-8 text")
   if line.strip_prefix("hour") is some(number) {
     @start_hour(number.trim())
   } else {

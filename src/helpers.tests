@@ -1,5 +1,7 @@
+import io
 import ./forecast { Forecast }
 import ./grids
+import ./unpacking { Unpacked }
 
 pub fn series_of(text: Str) -> grids.Series {
   var reader = grids.Reader.new()
@@ -8,6 +10,12 @@ pub fn series_of(text: Str) -> grids.Series {
 }
 
 pub fn forecast_of(rain: Str, snow: Str) -> Forecast { Forecast(series_of(rain), series_of(snow)) }
+
+// The test has to provide a fake disk.
+pub fn unpacked_of(text: [u8]) -> Unpacked {
+  io.save("packed", text)
+  unpacking.read(io.reader("packed"))
+}
 
 type Micrometres = Int where 0 <= it <= 20_000
 

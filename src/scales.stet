@@ -12,6 +12,9 @@ pub type Bits = Int where 1 <= it <= max_bits
 const finest_places = 20
 const finest_step = units_per_mm >> finest_places
 
+// The coarsest is 2^21 mm, at which one bit reaches any total.
+const coarsest_power = 21
+
 // Rain and snow together.
 pub type Total = Int where 0 <= it <= 2 * max_amount
 pub type Step = Int where 1 <= it <= 4 * max_amount
@@ -105,6 +108,19 @@ pub fn Scale.step_text(self) -> Text {
   }
 
   if fraction.is_empty() { whole } else { "{whole}.{fraction}" }
+}
+
+// Every step that packing can choose, with its text.
+const written_steps: List<(Text, Step)> = List.filled_by(finest_places + 1 + coarsest_power, at => {
+  scale = Scale { step: finest_step << at, top: 0 }
+  (scale.step_text(), scale.step)
+})
+
+pub const expected_step = "a power of two from 2^-20 to 2^21, such as 0.125 or 4"
+
+// Returns none unless `step_text` writes just this for a step that packing can choose.
+pub fn read_step(text: [u8]) -> Step? {
+  (try written_steps.first_where(written => written.0 == text)).1
 }
 
 // Whether the text is digits, with perhaps a point, whose value in millimetres is exactly `units`.

@@ -21,3 +21,14 @@ test "rounding to a step" {
   expect [-1, 4, 7].map(depth => scale.round_down(depth)) == [-4, 4, 4]
   expect [-1, 4, 5].map(depth => scale.round_up(depth)) == [0, 4, 8]
 }
+
+test "each step that packing can choose reads back" {
+  scale = fitting(min(finest_step << each(0..=41), 2 * max_amount), 1)
+  expect read_step(scale.step_text()) == scale.step
+}
+
+test "no other step is read" {
+  expect read_step(each("0.000000476837158203125", "4194304")) is none  // 2^-21 and 2^22
+  expect read_step(each("", "0", "3", "0.1", "-1", "0.000001", "0.00000095367431640626")) is none
+  expect read_step(each("0.50", ".5", "1.0", "01", "+1", "5e-1")) is none
+}

@@ -1,0 +1,199 @@
+// Reads a packed file back, and refuses one that's damaged.
+import io
+import ./amounts { units_per_mm }
+import ./forecast { Field }
+import ./grids { Invalid }
+import ./scales { Bits, Step }
+
+const max_decoded_mm = 4_000_000
+const max_decoded = max_decoded_mm * units_per_mm
+
+// The lists have a code for each location, a row after another. The total's codes are checked and
+// then dropped, so they can't disagree.
+pub data Hour { number: Int, step: Step, rain: List<u32>, snow: List<u32> }
+
+pub type Unpacked {
+  pub readonly rows: Int,
+  pub readonly columns: Int,
+  pub readonly hours: List<Hour>,
+}
+
+// A point in a forecast: 0 is the start, when all totals are 0, and n is its nth hour.
+pub type Mark = Size
+
+// Returns a running total, in units.
+pub fn decoded(hours: [Hour], mark: Mark, field: Field, location: Int) -> Int {
+  if mark == 0 { return 0 }
+  hour = hours[mark - 1]
+  match field {
+    :rain => Int(hour.rain[location]) * hour.step
+    :snow => Int(hour.snow[location]) * hour.step
+    :total => (Int(hour.rain[location]) + hour.snow[location]) * hour.step
+  }
+}
+
+// Each line is checked before the next is read, so a failure names the first that's wrong.
+pub fn read(take input: io.Reader) -> Unpacked {
+  var lines = Lines { input }, hours = List<Hour>()
+  header = read_header(edit lines)
+  while lines.next() is some(heading) { hours.push(read_hour(edit lines, header, hours, heading)) }
+  if hours.is_empty() { fail lines.ended_early() }
+  Unpacked { rows: header.rows, columns: header.columns, hours }
+}
+
+// A damaged header can give any shape, so no memory is reserved on its word.
+data Header { bits: Bits, rows: Count, columns: Count }
+type Count = Int where it >= 1
+
+fn read_header(edit lines: Lines) -> Header {
+  bits = Bits.of(read_count(edit lines, "bits"))
+    else fail lines.invalid("expected at most {scales.max_bits} bits")
+  rows = read_count(edit lines, "rows")
+  columns = read_count(edit lines, "columns")
+  Header { bits, rows, columns }
+}
+
+fn read_count(edit lines: Lines, name: Str) -> Count {
+  line = lines.next_needed()
+  if line.strip_prefix("{name} ") is some(word)
+      and whole_number(word) is some(count)
+      and count > 0 {
+    return count
+  }
+
+  fail lines.invalid("expected `{name}` and a whole number above 0")
+}
+
+fn read_hour(edit lines: Lines, header: Header, earlier: [Hour], heading: [u8]) -> Hour {
+  (number, step) = read_heading(lines, earlier, heading)
+  rain = read_part(edit lines, header, earlier, step, :rain)
+  snow = read_part(edit lines, header, earlier, step, :snow)
+  hour = Hour { number, step, rain, snow }
+  check_total(edit lines, header, hour)
+  hour
+}
+
+fn read_heading(lines: Lines, earlier: [Hour], heading: [u8]) -> (Int, Step) {
+  ["hour", number_word, "step", step_word] =
+    heading.split(' ').list() else fail lines.invalid("expected a line such as `hour 1 step 0.5`")
+  number = whole_number(number_word) else fail lines.invalid("expected a whole number after `hour`")
+  step =
+    scales.read_step(step_word) else fail lines.invalid("the step has to be {scales.expected_step}")
+  if earlier.last() is some(before) {
+    if number <= before.number {
+      fail lines.invalid("hour {number} can't follow hour {before.number}")
+    }
+
+    if step < before.step {
+      fail lines.invalid("the step is less than in hour {before.number}")
+    }
+  }
+
+  (number, step)
+}
+
+// Reads the grid of rain or of snow.
+fn read_part(
+  edit lines: Lines,
+  header: Header,
+  earlier: [Hour],
+  step: Step,
+  part: Field,
+) -> List<u32> {
+  check_name(edit lines, part)
+  var codes = List<u32>()
+  if earlier.last() is some(before) { codes.reserve(before.rain.size) }
+  for _ in 0..header.rows {
+    row = read_row(edit lines, header, step)
+    for column, code in row {
+      if Int(code) * step < decoded(earlier, earlier.size, part, codes.size + column) {
+        fail lines.invalid_at(column, "the running total of {part.name} decreases")
+      }
+    }
+
+    codes.extend(row)
+  }
+
+  codes
+}
+
+fn check_total(edit lines: Lines, header: Header, hour: Hour) {
+  check_name(edit lines, :total)
+  for row in 0..header.rows {
+    for column, code in read_row(edit lines, header, hour.step) {
+      location = row * header.columns + column
+      if Int(code) != Int(hour.rain[location]) + hour.snow[location] {
+        fail lines.invalid_at(column, "the total isn't rain plus snow")
+      }
+    }
+  }
+}
+
+fn check_name(edit lines: Lines, field: Field) {
+  if lines.next_needed() != field.name { fail lines.invalid("expected `{field.name}`") }
+}
+
+fn read_row(edit lines: Lines, header: Header, step: Step) -> List<u32> {
+  line = lines.next_needed()
+  deepest_code = max_decoded / step  // A larger one could overflow if it were decoded.
+  var row = List<u32>()
+  for word in line.split(' ') {
+    code = whole_number(word) else fail lines.invalid_at(row.size, "expected a whole number")
+    if code >= 1 << header.bits {
+      fail lines.invalid_at(row.size, "{code} doesn't fit in {header.bits.with_noun("bit")}")
+    }
+
+    if code > deepest_code {
+      fail lines.invalid_at(row.size, "{code} decodes to over {max_decoded_mm.with_commas()} mm")
+    }
+
+    row.push(u32(code))
+  }
+
+  if row.size != header.columns {
+    fail lines.invalid(
+      "it has {row.size.with_noun("column")}, but the header says {header.columns}"
+    )
+  }
+
+  row
+}
+
+// Packing writes no sign and no leading zeros.
+fn whole_number(word: [u8]) -> Int? {
+  if word.size > 1 and word[0] == '0' { none } else { word.parse_digits(10) }
+}
+
+// `number` is that of the last line that was read, counting from 1.
+type Lines { input: io.Reader, number: Size = 0 }
+
+const byte_order_mark = "\u{feff}"
+
+// Returns the next line that isn't blank or a comment, without its LF or CR LF.
+fn Lines.next(edit self) -> List<u8>? {
+  loop {
+    // `read_line` would hide whether the line had a newline.
+    start = @input.position()
+    bytes = try @input.read_until('\n')
+    @number += 1
+    if @input.position() - start == bytes.size {
+      fail @invalid("it has no newline, so the file may have been cut short")
+    }
+
+    line = if start == 0 { bytes.strip_prefix(byte_order_mark) else bytes[..] } else { bytes[..] }
+    if not grids.is_blank_or_comment(line) { return copy (line.strip_suffix("\r") else line) }
+  }
+}
+
+fn Lines.next_needed(edit self) -> List<u8> { @next() else fail @ended_early() }
+
+fn Lines.ended_early(self) -> Invalid {
+  if @number == 0 { return Invalid { message: "line 1: the file is empty" } }
+  @invalid("the file ends early")
+}
+
+fn Lines.invalid(self, reason: Str) -> Invalid { Invalid { message: "line {@number}: {reason}" } }
+
+fn Lines.invalid_at(self, column: Int, reason: Str) -> Invalid {
+  @invalid("column {column + 1}: {reason}")
+}
