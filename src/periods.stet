@@ -1,0 +1,62 @@
+// Splits the span that a user asks for into periods.
+import ./grids { Invalid }
+import ./unpacking { Mark }
+
+pub type HourNumber = Int where it >= 0
+pub type Interval = Int where it >= 1
+
+pub data Request {
+  from: HourNumber? = none,
+  to: HourNumber? = none,
+  interval: Interval? = none,
+  is_running: Bool = false,
+}
+
+pub data Period { from: Mark, to: Mark } where from < to
+
+// `hours` has the numbers of the file's hours.
+pub fn choose(hours: [Int], request: Request) -> List<Period> {
+  span = span_of(hours, request)
+  var periods = List<Period>(), last_end = span.from
+  for mark in span.from + 1..span.to + 1 {
+    if request.interval is some(interval) {
+      // This subtracts, since an hour plus the interval could overflow.
+      elapsed = hour_at(hours, mark) - hour_at(hours, last_end)
+      if elapsed > interval { fail missing(hour_at(hours, last_end) + interval) }
+      if elapsed < interval and mark < span.to { continue }
+    }
+
+    periods.push(Period { from: if request.is_running { span.from } else { last_end }, to: mark })
+    last_end = mark
+  }
+
+  periods
+}
+
+fn span_of(hours: [Int], request: Request) -> Period {
+  from = match request.from {
+    some(hour) if hour > 0 or hours.has(0) => mark_of(hours, hour)
+    else => 0
+  }
+
+  to = if request.to is some(hour) { mark_of(hours, hour) } else { hours.size }
+  if from >= to {
+    fail Invalid {
+      message: "--from has to be before hour {hour_at(hours, to)}, where the span ends",
+    }
+  }
+
+  Period { from, to }
+}
+
+fn mark_of(hours: [Int], hour: Int) -> Mark {
+  position = hours.find(hour) else fail missing(hour)
+  position + 1
+}
+
+// The start counts as hour 0.
+fn hour_at(hours: [Int], mark: Mark) -> Int {
+  if mark == 0 { 0 } else { hours[mark - 1] }
+}
+
+fn missing(hour: Int) -> Invalid { Invalid { message: "the packed file has no hour {hour}" } }
