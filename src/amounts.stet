@@ -55,3 +55,37 @@ pub fn show(units: Int) -> Text {
 
   Millimetres.units(units.ceil_div(units_per_millionth)).text()
 }
+
+// Formats units as millimetres, with every digit that they have, and no trailing zeros.
+pub fn show_exact(units: Int) -> Text {
+  require units >= 0
+  claim is_decimal_for(result, units)
+
+  whole = "{units / units_per_mm}"
+  var fraction = "", rest = units % units_per_mm
+  while rest > 0 {
+    invariant 0 <= rest < units_per_mm and are_digits(fraction)
+    invariant value_of_digits(whole + fraction, 10) * units_per_mm + rest
+      == units * 10.power(fraction.size)
+
+    digit = rest * 10 / units_per_mm
+    fraction.push(u8('0' + digit))
+    rest = rest * 10 % units_per_mm
+  }
+
+  if fraction.is_empty() { whole } else { "{whole}.{fraction}" }
+}
+
+// Whether the text is digits, with perhaps a point, whose value in millimetres is exactly `units`.
+pub spec fn is_decimal_for(text: [u8], units: Int) -> Bool {
+  (whole, after_point) = text.cut('.')
+  fraction = after_point else []
+  whole.size > 0
+    and are_digits(whole)
+    and are_digits(fraction)
+    and value_of_digits(whole + fraction, 10) * units_per_mm == units * 10.power(fraction.size)
+}
+
+spec fn are_digits(text: [u8]) -> Bool {
+  every byte in text { '0' <= byte <= '9' }
+}

@@ -16,6 +16,10 @@ expect show(0) == "0.000000"
 expect show(1) == "0.000001"
 expect show(units_per_mm * 5 / 2) == "2.500000"
 
+expect show_exact(0) == "0"
+expect show_exact(120 * units_per_mm) == "120"
+expect show_exact(4_000_000 * units_per_mm - (units_per_mm >> 20)) == "3999999.99999904632568359375"
+
 test "what's shown reads back as no less, and under a millionth more" (amount: Amount) {
   back = read(show(amount)) else panic("it's a depth")
   expect amount <= back < amount + units_per_millionth

@@ -1,8 +1,8 @@
 // How a user reads the output file: by splitting it into lines and words. Only claims use these.
+import ./amounts
 import ./forecast { Field, Forecast }
 import ./packing { Packing }
 import ./promises
-import ./scales
 
 // Whether the text reads back as the packing's steps and codes, and has nothing else in it.
 pub spec fn reads_as(text: [u8], forecast: Forecast, packing: Packing) -> Bool {
@@ -34,7 +34,7 @@ pub spec fn is_hour(lines: [[u8]], forecast: Forecast, packing: Packing, hour: I
     and lines.size == lines_per_hour(forecast)
     and lines[0] == ""
     and lines[1].strip_prefix("hour {forecast.hours[hour].number} step ") is some(step)
-    and scales.is_decimal_for(step, packing.scales[hour].step)
+    and amounts.is_decimal_for(step, packing.scales[hour].step)
     and is_grid(lines[2..2 + size], forecast, packing, hour, :rain)
     and is_grid(lines[2 + size..2 + 2 * size], forecast, packing, hour, :snow)
     and is_grid(lines[2 + 2 * size..], forecast, packing, hour, :total)

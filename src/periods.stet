@@ -1,6 +1,7 @@
 // Splits the span that a user asks for into periods.
+import ./forecast { Field }
 import ./grids { Invalid }
-import ./unpacking { Mark }
+import ./unpacking { Mark, Unpacked, decoded }
 
 pub type HourNumber = Int where it >= 0
 pub type Interval = Int where it >= 1
@@ -13,6 +14,11 @@ pub data Request {
 }
 
 pub data Period { from: Mark, to: Mark } where from < to
+
+// Returns what fell at a location in this period, in units.
+pub fn Period.amount(self, file: Unpacked, field: Field, location: Int) -> Int {
+  decoded(file.hours, @to, field, location) - decoded(file.hours, @from, field, location)
+}
 
 // `hours` has the numbers of the file's hours.
 pub fn choose(hours: [Int], request: Request) -> List<Period> {

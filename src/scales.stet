@@ -93,21 +93,9 @@ pub spec fn Scale.is_whole_steps(self, depth: Int) -> Bool { depth % @step == 0 
 
 // Formats the step in millimetres, with every digit that it has.
 pub fn Scale.step_text(self) -> Text {
-  claim is_decimal_for(result, @step)
+  claim amounts.is_decimal_for(result, @step)
 
-  whole = "{@step / units_per_mm}"
-  var fraction = "", rest = @step % units_per_mm
-  while rest > 0 {
-    invariant 0 <= rest < units_per_mm and are_digits(fraction)
-    invariant value_of_digits(whole + fraction, 10) * units_per_mm + rest
-      == @step * 10.power(fraction.size)
-
-    digit = rest * 10 / units_per_mm
-    fraction.push(u8('0' + digit))
-    rest = rest * 10 % units_per_mm
-  }
-
-  if fraction.is_empty() { whole } else { "{whole}.{fraction}" }
+  amounts.show_exact(@step)
 }
 
 // Every step that packing can choose, with its text.
@@ -121,18 +109,4 @@ pub const expected_step = "a power of two from 2^-20 to 2^21, such as 0.125 or 4
 // Returns none unless `step_text` writes just this for a step that packing can choose.
 pub fn read_step(text: [u8]) -> Step? {
   (try written_steps.first_where(written => written.0 == text)).1
-}
-
-// Whether the text is digits, with perhaps a point, whose value in millimetres is exactly `units`.
-pub spec fn is_decimal_for(text: [u8], units: Int) -> Bool {
-  (whole, after_point) = text.cut('.')
-  fraction = after_point else []
-  whole.size > 0
-    and are_digits(whole)
-    and are_digits(fraction)
-    and value_of_digits(whole + fraction, 10) * units_per_mm == units * 10.power(fraction.size)
-}
-
-spec fn are_digits(text: [u8]) -> Bool {
-  every byte in text { '0' <= byte <= '9' }
 }
