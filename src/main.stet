@@ -1,32 +1,21 @@
 // rainpack RAIN SNOW --bits N --max-error MM --out FILE
+// rainpack amounts PACKED [--from H] [--to H] [--every N] [--running]
+part main_amounts
+
 import cli
 import io
 import system
 import ./amounts
+import ./command_line { AmountsOptions, Options, read_amounts_options, read_options }
 import ./comparison
 import ./forecast { Forecast }
 import ./grids
+import ./listing
 import ./output
 import ./packing { OverLimit, Packing }
+import ./periods
 import ./promises
-import ./scales { Bits }
-
-// Rounds running totals of rain and snow to small integers that never decode to negative rain.
-data Options {
-  rain: cli.File,   // the exact running totals of rain
-  snow: cli.File,   // the exact running totals of snow, as water
-  bits: Bits,       // the bits that each integer may take
-  max_error: Text,  // how many millimetres a decoded total may be off by
-  out: cli.File,    // where to write the integer grids
-}
-
-Options is cli.Cli {
-  rain as "RAIN"
-  snow as "SNOW"
-  bits as "-b --bits N"
-  max_error as "-e --max-error MM"
-  out as "-o --out FILE"
-}
+import ./unpacking { Unpacked }
 
 table Cause    | exit_code: u8 {
   over_limit   | 1
@@ -37,6 +26,10 @@ table Cause    | exit_code: u8 {
 data Failure { cause: Cause, message: Text }
 
 fn bad_input(take message: Text) -> Failure { Failure { cause: :bad_input, message } }
+
+fn Failure.report(self) -> u8 {
+  io.report(@cause.exit_code, "rainpack: {system.unquoted_line(@message)}")
+}
 
 fn read_series(path: Path, name: Str) -> grids.Series {
   claim before io.reader(opened) { opened == path }
@@ -170,20 +163,21 @@ fn run(options: Options) {
   }
 }
 
-fn main() -> u8 {
+fn pack_command() -> u8 {
   claim never uses files except [run]
-  claim cli.read<Options> called
-  claim before run(options) { cli.read<Options> returned options }
-  claim after cli.read<Options> returned _ { run called }
+  claim read_options called
+  claim before run(options) { read_options returned options }
+  claim after read_options returned _ { run called }
 
   // Once the options are read, 1 means just that the budget was refused, and 0 that all was saved.
-  claim cli.read<Options> failed _ or (result == 1) == (packing.pack failed _)
-  claim cli.read<Options> failed _ or result != 0 or save returned _
+  claim read_options failed _ or (result == 1) == (packing.pack failed _)
+  claim read_options failed _ or result != 0 or save returned _
 
-  options = cli.read<Options>("rainpack") catch e { return cli.report(e) }
-  run(options) catch failure {
-    return io.report(failure.cause.exit_code, "rainpack: {system.unquoted_line(failure.message)}")
-  }
-
+  options = read_options() catch e { return cli.report(e) }
+  run(options) catch failure { return failure.report() }
   0
+}
+
+fn main() -> u8 {
+  if command_line.is_amounts() { amounts_command() } else { pack_command() }
 }

@@ -114,6 +114,7 @@ test "bad options and input write nothing" with scenarios {
     expect run_command("x snow -b 3 -e 1 -o out") == failure(2, "x: no such file or folder")
     expect run_command("rain snow -b 3 -e -1 -o out")
       == failure(2, "--max-error: expected {amounts.expected_limit}")
+    expect run_command("rain snow -b 3 -e 1 -o -x").stderr.contains("write ./NAME")
     for options in ["-b 0 -e 1", "-b 33 -e 1", "-b 3", "-e 1"] {
       expect run_command("rain snow {options} -o out").exit_code == 2
     }
@@ -152,4 +153,106 @@ test "whatever fails, the output is whole or absent" with scenarios {
 
 test "two runs at once act as if one ran after the other" with scenarios {
   with_tool(() => check_concurrent("rain snow -b 3 -e 1 -o out", "rain snow -b 8 -e 1 -o out"))
+}
+
+test "amounts reads back what was packed" with scenarios {
+  with_tool(() => {
+    write_file("rain", "hour 1\n0 1.5\nhour 2\n0.25 1.5\nhour 3\n0.25 6\n")
+    write_file("snow", "hour 1\n0.5 0\nhour 2\n0.5 0.75\nhour 3\n2 0.75\n")
+    expect run_command("rain snow --bits 5 --max-error 0 --out out").exit_code == 0
+    stdout = "from start to hour 1\nrain\n0 1.5\nsnow\n0.5 0\ntotal\n0.5 1.5\n\n"
+      + "from hour 1 to hour 2\nrain\n0.25 0\nsnow\n0 0.75\ntotal\n0.25 0.75\n\n"
+      + "from hour 2 to hour 3\nrain\n0 4.5\nsnow\n1.5 0\ntotal\n1.5 4.5\n"
+    expect run_command("amounts out") == CommandResult { stdout }
+  })
+}
+
+const uneven = "bits 6\nrows 2\ncolumns 1\n"
+  + "\nhour 1 step 0.125\nrain\n3\n0\nsnow\n0\n40\ntotal\n3\n40\n"
+  + "\nhour 2 step 0.25\nrain\n2\n0\nsnow\n0\n35\ntotal\n2\n35\n"
+  + "\nhour 3 step 0.25\nrain\n9\n0\nsnow\n1\n50\ntotal\n10\n50\n"
+  + "\nhour 5 step 0.5\nrain\n5\n0\nsnow\n1\n33\ntotal\n6\n33\n"
+  + "\nhour 8 step 0.5\nrain\n25\n0\nsnow\n1\n33\ntotal\n26\n33\n"
+  + "\nhour 9 step 1\nrain\n13\n1\nsnow\n1\n40\ntotal\n14\n41\n"
+  + "\nhour 12 step 1\nrain\n20\n1\nsnow\n2\n50\ntotal\n22\n51\n"
+
+test "--every ends with a shorter period, and refuses a missing hour" with scenarios {
+  with_tool(() => {
+    write_file("p", uneven)
+    stdout = "from hour 2 to hour 5\nrain\n2\n0\nsnow\n0.5\n7.75\ntotal\n2.5\n7.75\n\n"
+      + "from hour 5 to hour 8\nrain\n10\n0\nsnow\n0\n0\ntotal\n10\n0\n\n"
+      + "from hour 8 to hour 9\nrain\n0.5\n1\nsnow\n0.5\n23.5\ntotal\n1\n24.5\n"
+    expect run_command("amounts p --from 2 --to 9 --every 3") == CommandResult { stdout }
+    expect run_command("amounts p --every 3") == failure(2, "the packed file has no hour 6")
+  })
+}
+
+test "--running gives running totals, with every digit" with scenarios {
+  with_tool(() => {
+    write_file(
+      "p",
+      "bits 32\nrows 1\ncolumns 2\n"
+        + "\nhour 0 step 0.00000095367431640625\nrain\n1 0\nsnow\n0 0\ntotal\n1 0\n"
+        + "\nhour 6 step 0.00048828125\n"
+        + "rain\n1 2048000000\nsnow\n2048 2048000000\ntotal\n2049 4096000000\n",
+    )
+
+    stdout = "from start to hour 0\n"
+      + "rain\n0.00000095367431640625 0\nsnow\n0 0\ntotal\n0.00000095367431640625 0\n\n"
+      + "from start to hour 6\n"
+      + "rain\n0.00048828125 1000000\nsnow\n1 1000000\ntotal\n1.00048828125 2000000\n"
+    expect run_command("amounts {each("p --running", "--running p")}") == CommandResult { stdout }
+  })
+}
+
+test "a damaged file prints nothing, even if the hours asked for are whole" with scenarios {
+  with_tool(() => {
+    write_file(
+      "p",
+      "bits 6\nrows 1\ncolumns 1\n"
+        + "\nhour 1 step 0.0625\nrain\n10\nsnow\n7\ntotal\n17\n"
+        + "\nhour 2 step 0.0625\nrain\n20\nsnow\n7\ntotal\n27\n"
+        + "\nhour 3 step 0.125\nrain\n40\nsnow\n3\ntotal\n43\n",
+    )
+
+    expect run_command("amounts p --to 2")
+      == failure(2, "p: line 25: column 1: the running total of snow decreases")
+    write_file("p", "bits 6\nrows 1\ncolumns 1\n\nhour 1 step 1\nrain\n40\nsnow\n12\ntotal\n52")
+    expect run_command("amounts p")
+      == failure(2, "p: line 11: it has no newline, so the file may have been cut short")
+  })
+}
+
+test "amounts refuses bad options, and prints nothing" with scenarios {
+  with_tool(() => {
+    write_file("p", packed)
+    expect run_command("amounts x") == failure(2, "x: no such file or folder")
+    expect run_command("amounts -") == failure(2, "PACKED: has to name a file (see --help)")
+    for options in ["", "p p", "p --every 0", "p --from -1", "p --to 1.5", "p --from 2", "p -b 3"] {
+      expect run_command("amounts {options}") is CommandResult { exit_code: 2, stdout: "", .. }
+    }
+  })
+}
+
+test "only a first argument of `amounts` means that command" with scenarios {
+  with_tool(() => {
+    for name in ["amounts", "help"] { write_file(name, rain) }
+    expect run_command("amounts snow -b 3 -e 1 -o out").exit_code == 2
+    expect read_file("out") is none
+    for start in ["./amounts snow -b 3", "-b 3 amounts snow", "help snow -b 3"] {
+      expect run_command("{start} -e 1 -o out") == CommandResult { stdout: report }
+    }
+
+    expect run_command("--help").stdout.contains("rainpack amounts")
+    expect run_command("amounts --help").stdout.contains("--every N")
+  })
+}
+
+test "amounts that can't be printed exit with 3" with scenarios {
+  with_tool(() => {
+    write_file("p", packed)
+    process = start_command("amounts p")
+    process.close_output()
+    expect process.wait_for_exit(1m) == 3
+  })
 }

@@ -1,0 +1,37 @@
+// The command that reads a packed file back.
+part of main
+
+fn read_packed(path: Path, name: Str) -> Unpacked {
+  unpacking.read(io.reader(path)) catch e {
+    fail match e {
+      grids.Invalid(invalid) => bad_input("{name}: {invalid.message}")
+      io.Error(error) => bad_input("{error.unquoted()}")
+    }
+  }
+}
+
+fn print(text: [u8]) {
+  io.write_stdout(text) catch e {
+    fail Failure { cause: :write_failed, message: "the output couldn't be printed: {e}" }
+  }
+}
+
+fn run_amounts(options: AmountsOptions) {
+  file = read_packed(options.packed.path(), "{options.packed}")
+  chosen = periods.choose(file.hours.map(hour => hour.number), options.request) catch e {
+    fail bad_input(e.message)
+  }
+
+  listing.write(file, chosen, text => print(text))
+}
+
+fn amounts_command() -> u8 {
+  options = read_amounts_options() catch e {
+    if e.reason is not :help { return cli.report(e) }
+    print(e.help.map(line => "{line}\n").join("")) catch failure { return failure.report() }
+    return 0
+  }
+
+  run_amounts(options) catch failure { return failure.report() }
+  0
+}
