@@ -8,7 +8,8 @@ import ./periods { HourNumber, Interval, Request }
 import ./scales { Bits }
 
 pub data Options { rain: cli.File, snow: cli.File, bits: Bits, max_error: Text, out: cli.File }
-pub data AmountsOptions { packed: cli.File, request: Request }
+pub data AmountsOptions { packed: cli.File, request: Request, inputs: Inputs? }
+pub data Inputs { rain: cli.File, snow: cli.File }
 
 // Rounds running totals of rain and snow to small integers that never decode to negative rain.
 // To read a packed file back, see `rainpack amounts --help`.
@@ -38,7 +39,9 @@ data AmountsLine {
   to: HourNumber?,      // the hour to end at, instead of the last
   interval: Interval?,  // end a period each N hours, instead of at each hour of the file
   running: Bool,        // begin every period at --from, which gives running totals
-}
+  rain: Text?,          // the rain that was packed: print the amounts' accuracy instead
+  snow: Text?,          // the snow that was packed, which goes with --rain
+} where (rain is none) == (snow is none), "--rain and --snow have to be given together"
 
 // `Files` would refuse these too, but under packing's name for the operand.
 type FileName = Text where it != "" and it != "-", "has to name a file"
@@ -63,6 +66,8 @@ data Files {
   to: Text?,
   interval: Text?,
   running: Bool,
+  rain: cli.File?,
+  snow: cli.File?,
 }
 
 Files is cli.Cli {
@@ -100,7 +105,13 @@ pub fn read_amounts_options() -> AmountsOptions {
     is_running: line.running,
   }
 
-  AmountsOptions { packed: files.second, request }
+  inputs: Inputs? = if files.rain is some(rain) and files.snow is some(snow) {
+    Inputs { rain, snow }
+  } else {
+    none
+  }
+
+  AmountsOptions { packed: files.second, request, inputs }
 }
 
 fn parse<T: cli.Cli + Owned>() -> T {

@@ -1,10 +1,11 @@
 // rainpack RAIN SNOW --bits N --max-error MM --out FILE
-// rainpack amounts PACKED [--from H] [--to H] [--every N] [--running]
+// rainpack amounts PACKED [--from H] [--to H] [--every N] [--running] [--rain FILE --snow FILE]
 part main_amounts
 
 import cli
 import io
 import system
+import ./accuracy
 import ./amounts
 import ./command_line { AmountsOptions, Options, read_amounts_options, read_options }
 import ./comparison
@@ -47,16 +48,16 @@ fn read_series(path: Path, name: Str) -> grids.Series {
   }
 }
 
-fn read_forecast(options: Options) -> Forecast {
+fn read_forecast(rain_file: cli.File, snow_file: cli.File) -> Forecast {
   claim before Forecast.new(rain, snow) {
-    read_series(options.rain.path(), _) returned rain
-      and read_series(options.snow.path(), _) returned snow
+    read_series(rain_file.path(), _) returned rain
+      and read_series(snow_file.path(), _) returned snow
   }
 
   claim if succeeds { last Forecast.new returned made and made == result }
 
-  rain = read_series(options.rain.path(), "{options.rain}")
-  snow = read_series(options.snow.path(), "{options.snow}")
+  rain = read_series(rain_file.path(), "{rain_file}")
+  snow = read_series(snow_file.path(), "{snow_file}")
   Forecast(rain, snow) catch e { fail bad_input(e.message) }
 }
 
@@ -115,7 +116,7 @@ fn run(options: Options) {
 
   // It packs the forecast that it read, as it was asked to, and saves that where it was asked to.
   claim before packing.pack(forecast, bits, limit) {
-    read_forecast(options) returned forecast
+    read_forecast(options.rain, options.snow) returned forecast
       and bits == options.bits
       and amounts.read_limit(options.max_error) == limit
   }
@@ -149,7 +150,7 @@ fn run(options: Options) {
     else fail bad_input("--max-error: expected {amounts.expected_limit}")
 
   check_out_is_no_input(options)
-  forecast = read_forecast(options)
+  forecast = read_forecast(options.rain, options.snow)
   packed = packing.pack(forecast, options.bits, limit) catch over {
     fail refusal(forecast, options, over)
   }

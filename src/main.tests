@@ -256,3 +256,52 @@ test "amounts that can't be printed exit with 3" with scenarios {
     expect process.wait_for_exit(1m) == 3
   })
 }
+
+fn with_inputs_and_packed(scene: fn()) {
+  with_tool(() => {
+    write_file("r", "hour 1\n0.1 0.43\nhour 2\n0.3 0.43\nhour 3\n0.399999 3.2\n")
+    write_file("s", "hour 1\n0 0.06\nhour 2\n0 0.9\nhour 3\n0.05 0.9\n")
+    write_file(
+      "p",
+      "bits 4\nrows 1\ncolumns 2\n"
+        + "\nhour 1 step 0.0625\nrain\n0 8\nsnow\n0 1\ntotal\n0 9\n"
+        + "\nhour 2 step 0.125\nrain\n3 4\nsnow\n0 8\ntotal\n3 12\n"
+        + "\nhour 3 step 0.5\nrain\n1 6\nsnow\n0 2\ntotal\n1 8\n",
+    )
+
+    scene()
+  })
+}
+
+test "given the inputs, it prints only the accuracy of the chosen periods" with scenarios {
+  with_inputs_and_packed(() => {
+    hourly = "rain: worst error 0.270000 mm, wet 4, lost 1\n"
+      + "snow: worst error 0.097500 mm, wet 1, lost 0\n"
+      + "total: worst error 0.270000 mm, wet 6, lost 1\n"
+    expect run_command("amounts p --rain r --snow s") == CommandResult { stdout: hourly }
+
+    running = "rain: worst error 0.270000 mm, wet 3, lost 0\n"
+      + "snow: worst error 0.097500 mm, wet 2, lost 0\n"
+      + "total: worst error 0.175000 mm, wet 4, lost 0\n"
+    expect run_command("amounts --rain r --snow s --from 1 --running p")
+      == CommandResult { stdout: running }
+  })
+}
+
+test "the inputs have to be valid, and have the packed file's hours and shape" with scenarios {
+  with_inputs_and_packed(() => {
+    write_file("melting", "hour 1\n2 0\nhour 2\n2 0\nhour 3\n1 0\n")
+    write_file("later", "hour 1\n0 0\nhour 2\n0 0\nhour 4\n0 0\n")
+    write_file("turned", "hour 1\n0\n0\nhour 2\n0\n0\nhour 3\n0\n0\n")
+    expect run_command("amounts p --to 1 --rain r --snow melting")
+      == failure(2, "melting: line 6: column 1: the running total is less than in hour 2")
+    expect run_command("amounts p --to 1 --rain later --snow later")
+      == failure(2, "the inputs don't have the packed file's hours")
+    expect run_command("amounts p --rain turned --snow turned")
+      == failure(2, "the inputs don't have the packed file's rows and columns")
+    for option in ["--rain r", "--snow s"] {
+      expect run_command("amounts p {option}")
+        == failure(2, "--rain and --snow have to be given together (see --help)")
+    }
+  })
+}

@@ -18,11 +18,17 @@ fn print(text: [u8]) {
 
 fn run_amounts(options: AmountsOptions) {
   file = read_packed(options.packed.path(), "{options.packed}")
-  chosen = periods.choose(file.hours.map(hour => hour.number), options.request) catch e {
+  chosen = periods.choose(file.hour_numbers(), options.request) catch e {
     fail bad_input(e.message)
   }
 
-  listing.write(file, chosen, text => print(text))
+  if options.inputs is some(inputs) {
+    forecast = read_forecast(inputs.rain, inputs.snow)
+    report = accuracy.report(file, forecast, chosen) catch e { fail bad_input(e.message) }
+    print(report)
+  } else {
+    listing.write(file, chosen, text => print(text))
+  }
 }
 
 fn amounts_command() -> u8 {

@@ -18,6 +18,8 @@ pub type Unpacked {
   pub readonly hours: List<Hour>,
 }
 
+pub fn Unpacked.hour_numbers(self) -> List<Int> { @hours.map(hour => hour.number) }
+
 // A point in a forecast: 0 is the start, when all totals are 0, and n is its nth hour.
 pub type Mark = Size
 

@@ -1,0 +1,54 @@
+// Measures the decoded amounts of some periods against the exact ones.
+import parallel
+import ./amounts { units_per_mm }
+import ./forecast { Field, Forecast }
+import ./grids { Invalid }
+import ./periods { Period }
+import ./unpacking { Mark, Unpacked }
+
+const least_wet = units_per_mm / 10
+
+// How one field fared. `lost` counts the wet amounts that decode to 0.
+data Score { worst_error: Int = 0, wet: Int = 0, lost: Int = 0 }
+
+// Fails unless the forecast has the file's hours and shape.
+pub fn report(file: Unpacked, forecast: Forecast, chosen: [Period]) -> Text {
+  if forecast.hours.map(hour => hour.number) != file.hour_numbers() {
+    fail Invalid { message: "the inputs don't have the packed file's hours" }
+  }
+
+  if forecast.rows() != file.rows or forecast.columns != file.columns {
+    fail Invalid { message: "the inputs don't have the packed file's rows and columns" }
+  }
+
+  parallel.map(Field.all, field => score(file, forecast, chosen, field).line(field)).join("")
+}
+
+fn score(file: Unpacked, forecast: Forecast, chosen: [Period], field: Field) -> Score {
+  var found = Score {}
+  for period in chosen {
+    for location in 0..forecast.locations {
+      exact = exact_total(forecast, period.to, field, location)
+        - exact_total(forecast, period.from, field, location)
+      found.add(exact, period.amount(file, field, location))
+    }
+  }
+
+  found
+}
+
+fn exact_total(forecast: Forecast, mark: Mark, field: Field, location: Int) -> Int {
+  if mark == 0 { 0 } else { forecast.hours[mark - 1].depth(field, location) }
+}
+
+fn Score.add(edit self, exact: Int, decoded: Int) {
+  @worst_error = max(@worst_error, (decoded - exact).abs())
+  if exact < least_wet { return }
+  @wet += 1
+  if decoded == 0 { @lost += 1 }
+}
+
+fn Score.line(self, field: Field) -> Text {
+  "{field.name}: worst error {amounts.show(@worst_error)} mm, "
+    + "wet {@wet.with_commas()}, lost {@lost.with_commas()}\n"
+}
