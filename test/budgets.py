@@ -1,8 +1,8 @@
 #!/usr/bin/env python3
 """Packs made-up forecasts with $PROGRAM at every bit budget, and checks all that it writes.
 
-The file, the refusal and each figure of the report are worked out again here from README.md, in
-exact fractions of a millimetre.
+The file, the refusal, each figure of the report and all that `amounts` prints are worked out again
+here from README.md, in exact fractions of a millimetre.
 """
 import math
 import os
@@ -125,6 +125,40 @@ def check_report(report, bits, rows, columns, exact, together):
     assert lines[9:] == ["", f"Cells where rain + snow isn't the total: {sums}"], report
 
 
+def show_exact(depth):
+    return ("%d.%020d" % divmod(depth * 10**20, 10**20)).rstrip("0").rstrip(".")
+
+
+def amounts(*options):
+    command = [os.environ["PROGRAM"], "amounts", "packed", *map(str, options)]
+    return subprocess.run(command, capture_output=True, text=True, timeout=60, check=True).stdout
+
+
+def check_amounts(options, periods, numbers, columns, exact, decoded):
+    """A period is a pair of positions in `numbers`, with -1 for the start."""
+
+    def fallen(grids, begin, end):
+        return grids[end] if begin < 0 else [b - a for a, b in zip(grids[begin], grids[end])]
+
+    def listed(begin, end):
+        text = f"from {'start' if begin < 0 else f'hour {numbers[begin]}'} to hour {numbers[end]}\n"
+        for field, grids in zip(FIELDS, decoded):
+            words = list(map(show_exact, fallen(grids, begin, end)))
+            rows = [" ".join(words[at : at + columns]) for at in range(0, len(words), columns)]
+            text += "\n".join([field, *rows, ""])
+        return text
+
+    def accuracy(field, *both):
+        true, read = ([fallen(grids, *period) for period in periods] for grids in both)
+        wet = [d for e, d in zip(cells(true), cells(read)) if e >= Fraction(1, 10)]
+        worst = show(max(errors(true, read)))
+        return f"{field}: worst error {worst} mm, wet {len(wet):,}, lost {wet.count(0):,}\n"
+
+    assert amounts(*options) == "\n".join(listed(*period) for period in periods)
+    report = "".join(map(accuracy, FIELDS, exact, decoded))
+    assert amounts(*options, "--rain", "rain", "--snow", "snow") == report
+
+
 def check(rng, bits, rows, columns, hours, grain, most):
     locations = rows * columns
     numbers = sorted(rng.sample(range(100), hours))
@@ -140,6 +174,12 @@ def check(rng, bits, rows, columns, hours, grain, most):
     for part in zip(exact, decoded):
         assert all(d == 0 if e == 0 else d >= 0 for e, d in zip(*map(falls, part)))
     check_report(done.stdout, bits, rows, columns, exact, decoded)
+
+    check_amounts([], [(end - 1, end) for end in range(hours)], numbers, columns, exact, decoded)
+    first, last = sorted(rng.sample(range(hours), 2))
+    options = ["--from", numbers[first], "--to", numbers[last], "--running"]
+    running = [(first, end) for end in range(first + 1, last + 1)]
+    check_amounts(options, running, numbers, columns, exact, decoded)
 
     # The file's worst error is the least limit that's met, and the limit changes nothing else.
     off = [max(three) for three in zip(*map(errors, exact, decoded))]

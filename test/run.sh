@@ -34,5 +34,18 @@ ln -s rain link
 expect_exit 2 "$PROGRAM" rain snow --bits 4 --max-error 0 --out link
 expect_text err 'one of the inputs'
 
+expect_exit 0 "$PROGRAM" amounts packed
+expect_text out '0.75 3'
+
+cat packed | expect_exit 0 "$PROGRAM" amounts /dev/stdin
+expect_text out '0.75 3'
+
+printf %s "$(cat packed)" | expect_exit 2 "$PROGRAM" amounts /dev/stdin
+expect_text err 'line 11: it has no newline'
+
+for options in '' '--rain rain --snow snow' --help; do
+  expect_exit 3 sh -c '"$PROGRAM" amounts packed $1 > /dev/full' sh "$options"
+done
+
 expect_exit 0 "$PROGRAM" --help
 expect_text out usage

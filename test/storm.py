@@ -1,5 +1,6 @@
 #!/usr/bin/env python3
 """Packs a made-up winter storm with $PROGRAM, and checks the file as a user would: in floats.
+Then it checks the amounts that $PROGRAM reads back.
 
 usage: storm.py [ROWS COLUMNS HOURS]
 """
@@ -79,6 +80,28 @@ def check_file():
     return worst
 
 
+def read_amounts(every):
+    """Returns each field's grid of amounts, added up over periods of `every` hours."""
+    start = time.monotonic()
+    with open("listed", "w") as listed:
+        command = [os.environ["PROGRAM"], "amounts", "packed", "--every", str(every)]
+        subprocess.run(command, stdout=listed, check=True)
+    print(f"Amounts with --every {every} took {time.monotonic() - start:.1f} s.")
+
+    sums = [[0] * (ROWS * COLUMNS)] * 3
+    with open("listed") as listed:
+        for begin in range(0, HOURS, every):
+            assert begin == 0 or next(listed) == "\n"
+            name = f"hour {begin}" if begin else "start"
+            assert next(listed) == f"from {name} to hour {min(begin + every, HOURS)}\n"
+            rain, snow, total = grids = [read_grid(listed, field, float) for field in FIELDS]
+            assert min(rain) >= 0 and min(snow) >= 0
+            assert [r + s for r, s in zip(rain, snow)] == total
+            sums = [[a + b for a, b in zip(*pair)] for pair in zip(sums, grids)]
+        assert listed.read() == ""
+    return sums
+
+
 write_storm()
 
 refused = pack("0")
@@ -96,3 +119,11 @@ for field, error in zip(FIELDS, check_file()):
 
 # The storm has to show the problem that the program is for.
 assert re.search(r"snow +independent +\S+ +\S+ +[1-9]", done.stdout)
+
+assert read_amounts(1) == read_amounts(24) == read_amounts(HOURS)
+
+# Running totals from the start have the errors that packing reported.
+command = [os.environ["PROGRAM"], *"amounts packed --running --rain rain --snow snow".split()]
+accuracy = subprocess.run(command, capture_output=True, text=True, check=True).stdout
+print(accuracy, end="")
+assert re.findall(r"worst error (\S+)", accuracy) == re.findall(r"together +([\d.]+)", done.stdout)
