@@ -1,6 +1,7 @@
 // Splits the span that a user asks for into periods.
 import ./forecast { Field }
 import ./grids { Invalid }
+import ./reading_rules
 import ./unpacking { Mark, Unpacked, decoded }
 
 pub type HourNumber = Int where it >= 0
@@ -17,14 +18,37 @@ pub data Period { from: Mark, to: Mark } where from < to
 
 // Returns what fell at a location in this period, in units.
 pub fn Period.amount(self, file: Unpacked, field: Field, location: Int) -> Int {
+  require @to <= file.hours.size and 0 <= location < file.hours[0].rain.size
+  claim result == reading_rules.fallen(file, self, field, location)
+  claim result >= 0 by {
+    reading_rules.nothing_is_negative(file, @from, @to, field, location)
+  }
+
   decoded(file.hours, @to, field, location) - decoded(file.hours, @from, field, location)
 }
 
 // `hours` has the numbers of the file's hours.
 pub fn choose(hours: [Int], request: Request) -> List<Period> {
+  claim if succeeds {
+    result.size > 0
+      and is_asked_for(hours, request, result[0].from, result[result.size - 1].to)
+      and (every period in result { period.to <= hours.size })
+      and every at in 1..result.size {
+        result[at - 1].to < result[at].to
+          and result[at].from == if request.is_running { result[0].from } else { result[at - 1].to }
+      }
+  }
+
   span = span_of(hours, request)
   var periods = List<Period>(), last_end = span.from
   for mark in span.from + 1..span.to + 1 {
+    invariant last_end < mark
+      and if periods.last() is some(last) {
+        last.to == last_end and periods[0].from == span.from
+      } else {
+        last_end == span.from
+      }
+
     if request.interval is some(interval) {
       // This subtracts, since an hour plus the interval could overflow.
       elapsed = hour_at(hours, mark) - hour_at(hours, last_end)
@@ -37,6 +61,14 @@ pub fn choose(hours: [Int], request: Request) -> List<Period> {
   }
 
   periods
+}
+
+// Whether the marks are those of --from and --to, or of their defaults.
+spec fn is_asked_for(hours: [Int], request: Request, from: Int, to: Int) -> Bool {
+  is_from_start = request.from is none or (request.from == 0 and not hours.has(0))
+  0 <= from < to <= hours.size
+    and (if is_from_start { from == 0 } else { from > 0 and request.from == hours[from - 1] })
+    and (if request.to is some(hour) { hour == hours[to - 1] } else { to == hours.size })
 }
 
 fn span_of(hours: [Int], request: Request) -> Period {

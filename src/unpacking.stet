@@ -3,6 +3,7 @@ import io
 import ./amounts { units_per_mm }
 import ./forecast { Field }
 import ./grids { Invalid }
+import ./reading_rules { are_sound, follows, total_at }
 import ./scales { Bits, Step }
 
 const max_decoded_mm = 4_000_000
@@ -17,6 +18,7 @@ pub type Unpacked {
   pub readonly columns: Int,
   pub readonly hours: List<Hour>,
 }
+  claim @rows > 0 and @columns > 0 and @hours.size > 0 and are_sound(@hours, @rows * @columns)
 
 pub fn Unpacked.hour_numbers(self) -> List<Int> { @hours.map(hour => hour.number) }
 
@@ -25,6 +27,8 @@ pub type Mark = Size
 
 // Returns a running total, in units.
 pub fn decoded(hours: [Hour], mark: Mark, field: Field, location: Int) -> Int {
+  claim result == total_at(hours, mark, field, location)
+
   if mark == 0 { return 0 }
   hour = hours[mark - 1]
   match field {
@@ -38,7 +42,12 @@ pub fn decoded(hours: [Hour], mark: Mark, field: Field, location: Int) -> Int {
 pub fn read(take input: io.Reader) -> Unpacked {
   var lines = Lines { input }, hours = List<Hour>()
   header = read_header(edit lines)
-  while lines.next() is some(heading) { hours.push(read_hour(edit lines, header, hours, heading)) }
+  while lines.next() is some(heading) {
+    invariant are_sound(hours, header.rows * header.columns)
+
+    hours.push(read_hour(edit lines, header, hours, heading))
+  }
+
   if hours.is_empty() { fail lines.ended_early() }
   Unpacked { rows: header.rows, columns: header.columns, hours }
 }
@@ -67,6 +76,13 @@ fn read_count(edit lines: Lines, name: Str) -> Count {
 }
 
 fn read_hour(edit lines: Lines, header: Header, earlier: [Hour], heading: [u8]) -> Hour {
+  spec locations = header.rows * header.columns
+  claim if succeeds {
+    result.rain.size == locations
+      and result.snow.size == locations
+      and if earlier.last() is some(before) { follows(before, result, locations) }
+  }
+
   (number, step) = read_heading(lines, earlier, heading)
   rain = read_part(edit lines, header, earlier, step, :rain)
   snow = read_part(edit lines, header, earlier, step, :snow)
@@ -102,10 +118,18 @@ fn read_part(
   step: Step,
   part: Field,
 ) -> List<u32> {
+  claim if succeeds {
+    result.size == header.rows * header.columns and every location, code in result {
+      Int(code) * step >= total_at(earlier, earlier.size, part, location)
+    }
+  }
+
   check_name(edit lines, part)
   var codes = List<u32>()
   if earlier.last() is some(before) { codes.reserve(before.rain.size) }
-  for _ in 0..header.rows {
+  for _done in 0..header.rows {
+    invariant codes.size == _done * header.columns
+
     row = read_row(edit lines, header, step)
     for column, code in row {
       if Int(code) * step < decoded(earlier, earlier.size, part, codes.size + column) {
@@ -136,6 +160,8 @@ fn check_name(edit lines: Lines, field: Field) {
 }
 
 fn read_row(edit lines: Lines, header: Header, step: Step) -> List<u32> {
+  claim if succeeds { result.size == header.columns }
+
   line = lines.next_needed()
   deepest_code = max_decoded / step  // A larger one could overflow if it were decoded.
   var row = List<u32>()

@@ -1,0 +1,89 @@
+// What a user can rely on when a packed file is read back. Only claims use these.
+import ./forecast { Field }
+import ./periods { Period }
+import ./unpacking { Hour, Unpacked }
+
+// The hours are in order and have one shape, and no step or decoded total decreases.
+pub spec fn are_sound(hours: [Hour], locations: Int) -> Bool {
+  every at, hour in hours {
+    hour.rain.size == locations
+      and hour.snow.size == locations
+      and (at == 0 or follows(hours[at - 1], hour, locations))
+  }
+}
+
+pub spec fn follows(before: Hour, hour: Hour, locations: Int) -> Bool {
+  before.number < hour.number and before.step <= hour.step and every location in 0..locations {
+    depth(before, :rain, location) <= depth(hour, :rain, location)
+      and depth(before, :snow, location) <= depth(hour, :snow, location)
+  }
+}
+
+pub spec fn depth(hour: Hour, field: Field, location: Int) -> Int {
+  claim result >= 0
+
+  rain = Int(hour.rain.get(location) else 0) * hour.step
+  snow = Int(hour.snow.get(location) else 0) * hour.step
+  match field {
+    :rain => rain
+    :snow => snow
+    :total => rain + snow
+  }
+}
+
+pub spec fn total_at(hours: [Hour], mark: Int, field: Field, location: Int) -> Int {
+  if 1 <= mark <= hours.size { depth(hours[mark - 1], field, location) } else { 0 }
+}
+
+// The decoded total at the end less that at the beginning.
+pub spec fn fallen(file: Unpacked, period: Period, field: Field, location: Int) -> Int {
+  total_at(file.hours, period.to, field, location)
+    - total_at(file.hours, period.from, field, location)
+}
+
+// The periods cover the span, and each begins where the one before ends.
+pub spec fn is_split(parts: [Period], span: Period) -> Bool {
+  parts.size > 0
+    and parts[0].from == span.from
+    and parts[parts.size - 1].to == span.to
+    and every at in 1..parts.size { parts[at].from == parts[at - 1].to }
+}
+
+pub proof fn nothing_is_negative(file: Unpacked, from: Int, to: Int, field: Field, location: Int) {
+  require 0 <= from <= to <= file.hours.size and 0 <= location < file.rows * file.columns
+  claim total_at(file.hours, from, field, location) <= total_at(file.hours, to, field, location)
+  decreases to
+
+  if from < to { nothing_is_negative(file, from, to - 1, field, location) }
+}
+
+pub proof fn parts_add_up(file: Unpacked, period: Period, location: Int) {
+  claim fallen(file, period, :rain, location) + fallen(file, period, :snow, location)
+    == fallen(file, period, :total, location)
+}
+
+pub proof fn periods_add_up(
+  file: Unpacked,
+  parts: [Period],
+  span: Period,
+  field: Field,
+  location: Int,
+) {
+  require is_split(parts, span)
+  claim parts.sum(part => fallen(file, part, field, location))
+    == fallen(file, span, field, location)
+
+  chain_adds_up(file, parts, field, location)
+}
+
+proof fn chain_adds_up(file: Unpacked, parts: [Period], field: Field, location: Int) {
+  require parts.size > 0 and every at in 1..parts.size { parts[at].from == parts[at - 1].to }
+  claim parts.sum(part => fallen(file, part, field, location))
+    == total_at(file.hours, parts[parts.size - 1].to, field, location)
+      - total_at(file.hours, parts[0].from, field, location)
+  decreases parts.size
+
+  if parts.size > 1 {
+    chain_adds_up(file, parts[..parts.size - 1], field, location)
+  }
+}
