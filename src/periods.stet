@@ -29,6 +29,11 @@ pub fn Period.amount(self, file: Unpacked, field: Field, location: Int) -> Int {
 
 // `hours` has the numbers of the file's hours.
 pub fn choose(hours: [Int], request: Request) -> List<Period> {
+  proved require every at, hour in hours {
+    hour >= 0 and every earlier in hours[..at] { earlier < hour }
+  }
+
+  // The periods split the span that was asked for, or all begin where it does.
   claim if succeeds {
     result.size > 0
       and is_asked_for(hours, request, result[0].from, result[result.size - 1].to)
@@ -37,6 +42,27 @@ pub fn choose(hours: [Int], request: Request) -> List<Period> {
         result[at - 1].to < result[at].to
           and result[at].from == if request.is_running { result[0].from } else { result[at - 1].to }
       }
+  }
+
+  // They end at each hour of the file, or else each interval after --from, and at --to.
+  claim if succeeds {
+    every at, period in result {
+      if request.interval is some(interval) {
+        hours[period.to - 1]
+          == min((request.from else 0) + (at + 1) * interval, hours[result[result.size - 1].to - 1])
+      } else {
+        period.to == result[0].from + at + 1
+      }
+    }
+  }
+
+  // A span that the file has is only refused for lack of an hour that the interval needs.
+  claim every from: Int, to: Int {
+    if fails and is_asked_for(hours, request, from, to) {
+      request.interval is some(interval) and any count: Int {
+        count > 0 and is_lacking(hours, (request.from else 0) + count * interval, to)
+      }
+    }
   }
 
   span = span_of(hours, request)
@@ -49,10 +75,23 @@ pub fn choose(hours: [Int], request: Request) -> List<Period> {
         last_end == span.from
       }
 
+    invariant if request.interval is some(interval) {
+      if last_end < span.to {
+        hour_at(hours, last_end) == (request.from else 0) + periods.size * interval
+          and hour_at(hours, mark - 1) < hour_at(hours, last_end) + interval
+      }
+    } else {
+      last_end == mark - 1 and last_end == span.from + periods.size
+    }
+
     if request.interval is some(interval) {
       // This subtracts, since an hour plus the interval could overflow.
       elapsed = hour_at(hours, mark) - hour_at(hours, last_end)
-      if elapsed > interval { fail missing(hour_at(hours, last_end) + interval) }
+      if elapsed > interval {
+        prove is_lacking(hours, (request.from else 0) + (periods.size + 1) * interval, span.to)
+        fail missing(hour_at(hours, last_end) + interval)
+      }
+
       if elapsed < interval and mark < span.to { continue }
     }
 
@@ -69,6 +108,11 @@ spec fn is_asked_for(hours: [Int], request: Request, from: Int, to: Int) -> Bool
   0 <= from < to <= hours.size
     and (if is_from_start { from == 0 } else { from > 0 and request.from == hours[from - 1] })
     and (if request.to is some(hour) { hour == hours[to - 1] } else { to == hours.size })
+}
+
+// Whether the file has no such hour, though it's before the mark `to`.
+spec fn is_lacking(hours: [Int], hour: Int, to: Int) -> Bool {
+  hours.get(to - 1) is some(last) and hour < last and not hours.has(hour)
 }
 
 fn span_of(hours: [Int], request: Request) -> Period {

@@ -6,7 +6,8 @@ import ./unpacking { Hour, Unpacked }
 // The hours are in order and have one shape, and no step or decoded total decreases.
 pub spec fn are_sound(hours: [Hour], locations: Int) -> Bool {
   every at, hour in hours {
-    hour.rain.size == locations
+    hour.number >= 0
+      and hour.rain.size == locations
       and hour.snow.size == locations
       and (at == 0 or follows(hours[at - 1], hour, locations))
   }

@@ -20,7 +20,13 @@ pub type Unpacked {
 }
   claim @rows > 0 and @columns > 0 and @hours.size > 0 and are_sound(@hours, @rows * @columns)
 
-pub fn Unpacked.hour_numbers(self) -> List<Int> { @hours.map(hour => hour.number) }
+pub fn Unpacked.hour_numbers(self) -> List<Int> {
+  claim every at, hour in result {
+    hour >= 0 and every earlier in result[..at] { earlier < hour }
+  }
+
+  @hours.map(hour => hour.number)
+}
 
 // A point in a forecast: 0 is the start, when all totals are 0, and n is its nth hour.
 pub type Mark = Size
@@ -78,7 +84,8 @@ fn read_count(edit lines: Lines, name: Str) -> Count {
 fn read_hour(edit lines: Lines, header: Header, earlier: [Hour], heading: [u8]) -> Hour {
   spec locations = header.rows * header.columns
   claim if succeeds {
-    result.rain.size == locations
+    result.number >= 0
+      and result.rain.size == locations
       and result.snow.size == locations
       and if earlier.last() is some(before) { follows(before, result, locations) }
   }
