@@ -60,6 +60,7 @@ pub fn show(units: Int) -> Text {
 pub fn show_exact(units: Int) -> Text {
   require units >= 0
   claim is_decimal_for(result, units)
+  claim not result.has(' ') and not result.has('\n')
 
   whole = "{units / units_per_mm}"
   var fraction = "", rest = units % units_per_mm

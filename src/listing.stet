@@ -2,17 +2,29 @@
 import parallel
 import ./amounts
 import ./forecast { Field }
+import ./layout { is_whole_lines, lines_of }
+import ./output { add_line }
 import ./periods { Period }
+import ./reading_rules { fallen }
 import ./unpacking { Mark, Unpacked }
 
 // Passes the text to `add` a period at a time, since all of it can take gigabytes.
 pub fn write<E>(file: Unpacked, chosen: [Period], add: fn([u8]) fails E) {
   for at, period in chosen {
-    var text = if at == 0 { "" } else { "\n" }
-    text.add("from {mark_name(file, period.from)} to {mark_name(file, period.to)}\n")
-    for field in Field.all { add_grid(edit text, file, period, field) }
-    add(text)
+    if at > 0 { add("\n") }
+    add(period_text(file, period))
   }
+}
+
+fn period_text(file: Unpacked, period: Period) -> Text {
+  claim is_whole_lines(result) and is_period(lines_of(result), file, period)
+
+  var text = ""
+  add_line(edit text, "from {mark_name(file, period.from)} to {mark_name(file, period.to)}")
+  add_grid(edit text, file, period, :rain)
+  add_grid(edit text, file, period, :snow)
+  add_grid(edit text, file, period, :total)
+  text
 }
 
 fn mark_name(file: Unpacked, mark: Mark) -> Text {
@@ -20,19 +32,65 @@ fn mark_name(file: Unpacked, mark: Mark) -> Text {
 }
 
 fn add_grid(edit text: Text, file: Unpacked, period: Period, field: Field) {
-  text.add("{field.name}\n")
-  for line in parallel.filled_by(file.rows, row => row_text(file, period, field, row)) {
-    text.add(line)
-    text.push('\n')
+  spec before = lines_of(old text)
+  proved require is_whole_lines(text)
+  claim is_whole_lines(text) and before.is_prefix_of(lines_of(text))
+  claim is_grid(lines_of(text)[before.size..], file, period, field)
+
+  add_line(edit text, field.name)
+  rows = parallel.filled_by(file.rows, row => row_text(file, period, field, row))
+  for row in 0..file.rows {
+    invariant is_whole_lines(text) and lines_of(text).size == before.size + 1 + row
+    invariant every done in 0..row {
+      is_row(lines_of(text)[before.size + 1 + done], file, period, field, done, file.columns)
+    }
+
+    add_line(edit text, rows[row])
   }
 }
 
 fn row_text(file: Unpacked, period: Period, field: Field, row: Int) -> Text {
+  claim not result.has('\n') and is_row(result, file, period, field, row, file.columns)
+
   var text = ""
   for column in 0..file.columns {
+    invariant if column == 0 { text == "" } else { is_row(text, file, period, field, row, column) }
+
     if column > 0 { text.push(' ') }
     text.add(amounts.show_exact(period.amount(file, field, row * file.columns + column)))
   }
 
   text
+}
+
+// A heading, and the three grids.
+spec fn is_period(lines: [[u8]], file: Unpacked, period: Period) -> Bool {
+  size = 1 + file.rows
+  lines.size == 1 + 3 * size
+    and is_grid(lines[1..1 + size], file, period, :rain)
+    and is_grid(lines[1 + size..1 + 2 * size], file, period, :snow)
+    and is_grid(lines[1 + 2 * size..], file, period, :total)
+}
+
+spec fn is_grid(lines: [[u8]], file: Unpacked, period: Period, field: Field) -> Bool {
+  opaque
+  lines.size == 1 + file.rows and lines[0] == layout.name(field) and every row in 0..file.rows {
+    is_row(lines[1 + row], file, period, field, row, file.columns)
+  }
+}
+
+// The amounts of the row's first `count` cells, as exact decimals with a space between each two.
+spec fn is_row(
+  line: [u8],
+  file: Unpacked,
+  period: Period,
+  field: Field,
+  row: Int,
+  count: Int,
+) -> Bool {
+  opaque
+  words = line.parts(' ')
+  words.size == count and every column in 0..count {
+    amounts.is_decimal_for(words[column], fallen(file, period, field, row * file.columns + column))
+  }
 }

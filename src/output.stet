@@ -105,7 +105,7 @@ fn row_text(packing: Packing, hour: Int, field: Field, first: Int, count: Int) -
   text
 }
 
-fn add_line(edit text: Text, line: Str) {
+pub fn add_line(edit text: Text, line: Str) {
   proved require is_whole_lines(text) and not line.has('\n')
   claim is_whole_lines(text) and lines_of(text) == lines_of(old text) + [line.bytes]
 
