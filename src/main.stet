@@ -180,5 +180,11 @@ fn pack_command() -> u8 {
 }
 
 fn main() -> u8 {
+  // It runs just the command that was asked for, and exits with that one's code.
+  claim never uses files except [pack_command, amounts_command]
+  claim before pack_command() { command_line.is_amounts returned false }
+  claim before amounts_command() { command_line.is_amounts returned true }
+  claim pack_command returned result or amounts_command returned result
+
   if command_line.is_amounts() { amounts_command() } else { pack_command() }
 }

@@ -17,6 +17,17 @@ fn print(text: [u8]) {
 }
 
 fn run_amounts(options: AmountsOptions) {
+  // Nothing is printed until the whole file has been checked, or if anything is refused.
+  claim before print(_) { unpacking.read returned _ and periods.choose returned _ }
+  claim if fails Failure { cause: :bad_input, .. } { print never called }
+  claim never uses Stdout except [print]
+
+  // It lists the periods that were asked for, of the file that it read.
+  claim before listing.write(file, chosen, _) {
+    unpacking.read returned file
+      and periods.choose(file.hour_numbers(), options.request) returned chosen
+  }
+
   file = read_packed(options.packed.path(), "{options.packed}")
   chosen = periods.choose(file.hour_numbers(), options.request) catch e {
     fail bad_input(e.message)
@@ -32,6 +43,8 @@ fn run_amounts(options: AmountsOptions) {
 }
 
 fn amounts_command() -> u8 {
+  claim never uses files except [files.read]
+
   options = read_amounts_options() catch e {
     if e.reason is not :help { return cli.report(e) }
     print(e.help.map(line => "{line}\n").join("")) catch failure { return failure.report() }

@@ -1,6 +1,10 @@
 // What a user can rely on when a packed file is read back. Only claims use these.
-import ./forecast { Field }
+import ./amounts { Limit, units_per_mm }
+import ./forecast { Field, Forecast }
+import ./packing { Packing }
 import ./periods { Period }
+import ./promises
+import ./scales
 import ./unpacking { Hour, Unpacked }
 
 // The hours are in order and have one shape, and no step or decoded total decreases.
@@ -87,4 +91,28 @@ proof fn chain_adds_up(file: Unpacked, parts: [Period], field: Field, location: 
   if parts.size > 1 {
     chain_adds_up(file, parts[..parts.size - 1], field, location)
   }
+}
+
+// Packing's promises give the other rules that reading checks a file's numbers against.
+pub proof fn packing_is_in_range(
+  forecast: Forecast,
+  packing: Packing,
+  limit: Limit,
+  location: Int,
+  hour: Int,
+) {
+  require promises.are_finest_nested(forecast, packing.bits, packing.scales)
+  require promises.are_kept(forecast, packing, limit)
+  require 0 <= location < forecast.locations and 0 <= hour < forecast.hours.size
+
+  spec decoded = promises.decoded(packing, location, hour)
+  claim decoded.0 + decoded.1 <= 4_000_000 * units_per_mm
+  claim packing.scales[hour].step < (1 << 22) * units_per_mm
+
+  spec step = packing.scales[hour].step
+  prove promises.is_finest(forecast, packing.bits, hour, step)
+  prove not (scales.is_power_of_two(step / 2)
+    and promises.reaches(forecast, packing.bits, hour, step / 2))
+  prove ((1 << packing.bits) - 1) * step <= 4_000_000 * units_per_mm
+  prove promises.are_kept_at(forecast, packing, limit, location, hour)
 }
