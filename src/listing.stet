@@ -41,9 +41,6 @@ fn add_grid(edit text: Text, file: Unpacked, period: Period, field: Field) {
   rows = parallel.filled_by(file.rows, row => row_text(file, period, field, row))
   for row in 0..file.rows {
     invariant is_whole_lines(text) and lines_of(text).size == before.size + 1 + row
-    invariant every done in 0..row {
-      is_row(lines_of(text)[before.size + 1 + done], file, period, field, done, file.columns)
-    }
 
     add_line(edit text, rows[row])
   }

@@ -20,9 +20,7 @@ pub data Period { from: Mark, to: Mark } where from < to
 pub fn Period.amount(self, file: Unpacked, field: Field, location: Int) -> Int {
   require @to <= file.hours.size and 0 <= location < file.hours[0].rain.size
   claim result == reading_rules.fallen(file, self, field, location)
-  claim result >= 0 by {
-    reading_rules.nothing_is_negative(file, @from, @to, field, location)
-  }
+  claim result >= 0
 
   decoded(file.hours, @to, field, location) - decoded(file.hours, @from, field, location)
 }

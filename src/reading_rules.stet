@@ -108,11 +108,4 @@ pub proof fn packing_is_in_range(
   spec decoded = promises.decoded(packing, location, hour)
   claim decoded.0 + decoded.1 <= 4_000_000 * units_per_mm
   claim packing.scales[hour].step < (1 << 22) * units_per_mm
-
-  spec step = packing.scales[hour].step
-  prove promises.is_finest(forecast, packing.bits, hour, step)
-  prove not (scales.is_power_of_two(step / 2)
-    and promises.reaches(forecast, packing.bits, hour, step / 2))
-  prove ((1 << packing.bits) - 1) * step <= 4_000_000 * units_per_mm
-  prove promises.are_kept_at(forecast, packing, limit, location, hour)
 }

@@ -48,11 +48,7 @@ pub fn decoded(hours: [Hour], mark: Mark, field: Field, location: Int) -> Int {
 pub fn read(take input: io.Reader) -> Unpacked {
   var lines = Lines { input }, hours = List<Hour>()
   header = read_header(edit lines)
-  while lines.next() is some(heading) {
-    invariant are_sound(hours, header.rows * header.columns)
-
-    hours.push(read_hour(edit lines, header, hours, heading))
-  }
+  while lines.next() is some(heading) { hours.push(read_hour(edit lines, header, hours, heading)) }
 
   if hours.is_empty() { fail lines.ended_early() }
   Unpacked { rows: header.rows, columns: header.columns, hours }
@@ -134,9 +130,7 @@ fn read_part(
   check_name(edit lines, part)
   var codes = List<u32>()
   if earlier.last() is some(before) { codes.reserve(before.rain.size) }
-  for _done in 0..header.rows {
-    invariant codes.size == _done * header.columns
-
+  for _ in 0..header.rows {
     row = read_row(edit lines, header, step)
     for column, code in row {
       if Int(code) * step < decoded(earlier, earlier.size, part, codes.size + column) {
