@@ -61,6 +61,57 @@ small grid. Then the file and the whole report use those.
 To decode, multiply by the hour's step. Steps are powers of two, so decoding, adding and subtracting
 are all exact in 64-bit floats.
 
+## Reading amounts back
+
+    rainpack amounts PACKED [--from H] [--to H] [--every N] [--running] [--rain FILE --snow FILE]
+
+That prints what fell between hours, in millimetres, as exact decimals. For the file above,
+`tmp/main amounts tmp/packed.txt --from 2` has one period. A blank line would come before another.
+
+    from hour 2 to hour 3
+    rain
+    0 0 4.875
+    0 0.875 3.75
+    snow
+    0 0.125 0
+    5 0 0
+    total
+    0 0.125 4.875
+    5 0.875 3.75
+
+- `--from` and `--to` are hours in the file. They default to the start, when all totals are 0, and
+  the last hour. `--from 0` is the start too, if the file has no hour 0.
+- A period ends at each hour of the file. With `--every N`, they end each N hours after `--from`,
+  and at `--to`. If the file lacks one of those hours, it's refused, and never interpolated.
+- With `--running`, every period begins at `--from`, which gives running totals.
+
+Packing's limit and report cover only running totals. An amount can be off by twice the limit, and
+light rain can decode to none. To measure that for the chosen periods, give the original inputs by
+`--rain` and `--snow`. It then prints only this:
+
+    rain: worst error 0.145000 mm, wet 10, lost 1
+    snow: worst error 0.106250 mm, wet 7, lost 1
+    total: worst error 0.145000 mm, wet 14, lost 0
+
+Errors are rounded up. `wet` counts the exact amounts of 0.1 mm or more, and `lost` those of them
+that decode to 0.
+
+The whole file is checked before anything is printed. Blank lines, comments and CR LF are treated as
+in the inputs. The file is refused at its first wrong line, or its last if it ends early, when:
+- its layout, bits, shape or order of hours is one that packing couldn't write;
+- its last line has no newline;
+- a step isn't a power of two from 2^-20 to 2^21, or is less than the one before;
+- an integer doesn't fit the file's bits, or decodes to over 4,000,000 mm;
+- a total isn't rain plus snow, or decoded rain or snow decreases.
+
+**A file that's cut just after a whole hour reads as a shorter forecast,** since it doesn't say how
+many hours it has. To catch that, give the last hour that you expect as `--to`.
+
+It exits with 0 on success, 2 for bad options or a refusal, and 3 if it couldn't print.
+
+At the full size above, listing every hour takes 6 to 14 seconds, depending on how long the decimals
+are, and 0.7 GB. Measuring the accuracy takes about 9 seconds and 2.2 GB.
+
 ## What's proved, and what isn't
 
 These are proved for any forecast that the command has read, at every budget.
@@ -77,7 +128,7 @@ These are proved for any forecast that the command has read, at every budget.
   goes to the most bits. So a larger budget never refuses a limit that a smaller one meets.
 - Packing always ends, and never overflows or panics. That doesn't say how long it takes.
 
-**A refusal** (`pack`, and `run` and `main` in src/main.stet)
+**A refusal** (`pack`, and `run` and `pack_command` in src/main.stet)
 - The command refuses a budget, and exits with 1, just when no integers could keep the rules above
   within the limit, in that many bits or fewer. It then writes no file. Steps other than the finest
   powers of two can do better (NOTES.md).
@@ -98,10 +149,27 @@ These are proved for any forecast that the command has read, at every budget.
 - A forecast is only accepted if its hours increase, its grids have one shape and no total
   decreases. The rain comes from the first file and the snow from the second.
 
-The proofs start at the grids that were read, and stop at the text that's handed over to be saved.
-They assume that Stet's standard library keeps its own claims. These jobs are only tested:
+**Amounts,** for any packed file that's accepted (src/reading_rules.stet, src/periods.stet,
+src/listing.stet and src/main_amounts.stet)
+- An amount is the decoded total at its period's end less that at its beginning. It's never
+  negative, and rain plus snow equals total.
+- However a span is split into periods, their amounts add up exactly to the span's.
+- The periods begin and end where the options say. A span that the file has is only refused if
+  `--every` needs an hour that's missing.
+- A period's text has the three grids, and each word is the exact decimal of its cell's amount.
+- No amounts are printed until the file has been accepted, or if anything is refused. No file is
+  written.
+- Packing never chooses a step above 2^21, or an integer that decodes to over 4,000,000 mm.
+
+The proofs start at the grids that were read, and stop at the text that's handed over to be saved,
+or at one period's text. They assume that Stet's standard library keeps its own claims. These jobs
+are only tested:
 - Parsing the options, accepting every valid input file, and putting its numbers in the right cells.
 - Getting the text onto the disk, and that a crash leaves no partial file at `--out`.
+- That `amounts` accepts every file that packing writes, and puts its integers in the right cells.
+  A dry period giving 0 rests on that.
+- That it refuses each kind of damage, at the right line.
+- Its headings, printing the periods in order, leaving off trailing zeros, and its accuracy figures.
 - That decoding is exact in 64-bit floats.
 - The report, and the wording of messages. Only two small parts of the report are proved: that
   independent rounding goes to the nearest step, and that a mean is rounded up.
@@ -109,7 +177,7 @@ They assume that Stet's standard library keeps its own claims. These jobs are on
 Reading, writing the text and reporting aren't proved to end, and their overflows and indexes are
 checked at run time.
 
-Two scripts check the built program from outside. test/budgets.py works out the steps, the rules and
-every figure of the report again in exact fractions, at each budget from 1 to 32 bits. test/storm.py
-checks a larger file in floats, and slow/full_size.sh does that at full size. The search is also
-tested against trying every rounding.
+Two scripts check the built program from outside. test/budgets.py works out the steps, the rules,
+every figure of the report, and the amounts and their accuracy again in exact fractions, at each
+budget from 1 to 32 bits. test/storm.py checks a larger file and its amounts in floats, and
+slow/full_size.sh does that at full size. The search is also tested against trying every rounding.

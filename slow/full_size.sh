@@ -1,6 +1,6 @@
 #!/bin/sh
 # Packs and checks a storm the size of a Nordic forecast: 1069 x 949 cells for 66 hours.
-# It takes about six minutes, mostly in Python, and 2 GB of disk.
+# It takes about six minutes, mostly in Python, and 2.5 GB of disk.
 #
 # usage: PROGRAM=/path/to/rainpack slow/full_size.sh
 set -e
