@@ -84,6 +84,18 @@ Files is cli.Cli {
 pub fn is_amounts() -> Bool { Env.args().first() is some(word) and word == "amounts" }
 
 pub fn read_options() -> Options {
+  claim if succeeds {
+    last cli.read<Files> returned files
+      and (result.rain, result.snow) == (files.first, files.second)
+      and files.out == result.out
+  }
+
+  claim if succeeds {
+    last cli.parse<PackLine> returned parsed
+      and result.bits == parsed.bits
+      and result.max_error == parsed.max_error
+  }
+
   line = parse<PackLine>() catch e {
     // If that value is a file's name, `Files` fails too, with better advice.
     if e.reason is :value_starts_with_dash { _ = cli.read<Files>("rainpack") }
