@@ -1,9 +1,10 @@
 # Notes
 
 ## Open questions about the spec
-- **How strict is a packed file's layout?** One "that packing couldn't write" is refused, and here
-  that covers spacing and spelling: an indent, a tab, two spaces, `007`, or a step of `0.50`. The
-  inputs allow all of those, and allowing them here would change no amount.
+- **Should `--places` give up adding up, to round each amount on its own?** The ticket asks for
+  ordinary rounding, but doesn't lift rules 9 and 10, and they can clash. At two places, 0.125 mm
+  each of rain and snow would print as 0.13 + 0.13 = 0.25, and so would two hours of 0.125 mm and
+  their span. Here the rules win: that total prints as 0.26, and the second hour as 0.12.
 
 ## Rules that must always hold
 1. Subtracting one hour from the next never gives negative rain, snow or total precipitation.
@@ -14,11 +15,14 @@
 6. It doesn't refuse a budget that could have met the limit on its scales, and the least error that
    it names can be reached. A larger budget never refuses a limit that a smaller one meets.
 7. The steps are nested powers of two, each the finest that fits its hour in the file's bits.
-8. `amounts` accepts every file that packing writes, and reads it back exactly as packed, so a dry
-   period gives 0.
+8. `amounts` accepts every file that packing writes, and reads it back exactly as packed. A dry
+   period gives 0, with `--places` too.
 9. Whatever file it's given, no printed amount is negative, and rain plus snow equals total in every
-   cell.
-10. However a span is split into periods, their amounts add up exactly to the span's.
+   cell, with `--places` too.
+10. However a span is split into periods, their amounts add up exactly to the span's, at the same
+    `--places` too.
+11. With `--places N`, no printed amount has more than N decimal places.
+12. Each differs from the amount printed without `--places` by less than two units of the Nth place.
 
 ## Other rules
 ### Packing
@@ -54,13 +58,19 @@
 - The start is before a file's hour 0, so `from start to hour 0` is a period. `--every 6` counts the
   start as hour 0, so its first period is `from start to hour 6`, and includes what hour 0 holds.
 - A needed hour that the file lacks is refused, and the first such is named. None is interpolated.
-- Amounts are exact decimals, with no exponent or trailing zeros.
+- Amounts have no exponent, trailing zeros or bare point, and are exact unless `--places` is given.
+- `--places` takes 0 to 6. It rounds the running totals of rain and of snow, with a half going up,
+  and every amount comes from those. They count from the start, whatever `--from` is.
 - With both `--rain` and `--snow`, it prints only each field's worst error, and its wet and lost
   amounts. The inputs are checked as for packing, and need the packed file's hours and shape.
+- With `--places`, the error and the lost amounts are those of what would be printed. What's wet
+  still depends only on the inputs, and the error still has six places.
 - The whole packed file is checked first, then the hours asked for, and then any inputs. A damaged
   file is refused at its first wrong line, or its last if it ends early.
 - Line numbers count blank lines and comments, and a last line of either kind needs its newline too.
   An empty file is refused at line 1. A byte-order mark is skipped, as in the inputs.
+- Spacing or spelling that packing couldn't write is refused, though the inputs allow it: an indent,
+  a tab, two spaces, `007`, or a step of `0.50`.
 - A packed file's steps needn't be the finest for its integers.
 - A refusal or a bad option exits with 2, with nothing on standard output. Failing to print, as when
   `head` closes the pipe, exits with 3.
