@@ -19,6 +19,13 @@ pub type Limit = Int where 0 <= it <= 2 * max_amount
 
 type Millimetres = Decimal(6)
 
+// How many decimal places of a millimetre to round to.
+pub type Places = Int where 0 <= it <= max_places
+const max_places = 6
+
+// The units in 1 mm, in 0.1 mm, and so on.
+const units_per_place: List<Int> = List.filled_by(max_places + 1, at => units_per_mm / 10.pow(at))
+
 pub const expected = "millimetres from 0 to 1000000, with at most 6 decimal places"
 pub const expected_limit = "millimetres from 0 to 2000000, with at most 6 decimal places"
 
@@ -45,6 +52,24 @@ spec fn is_reading(units: Int?, text: Str, most_mm: Int) -> Bool {
     units is none
   }
 }
+
+// Rounds to the nearest depth with that many places, and a half up. None leaves it exact.
+pub fn round(units: Int, places: Places?) -> Int {
+  claim result == rounded(units, places)
+
+  count = places else return units
+  last_place = units_per_place[count]
+  (units + last_place / 2).floor_div(last_place) * last_place
+}
+
+pub spec fn rounded(units: Int, places: Places?) -> Int {
+  count = places else return units
+  excess = units.floor_mod(place_value(count))
+  if 2 * excess < place_value(count) { units - excess } else { units - excess + place_value(count) }
+}
+
+// What a 1 in that decimal place of a millimetre is worth, in units.
+pub spec fn place_value(place: Places) -> Int { units_per_mm / 10.power(place) }
 
 // Formats units as millimetres. It rounds up, so an error is never understated.
 pub fn show(units: Int) -> Text {

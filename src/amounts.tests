@@ -24,3 +24,13 @@ test "what's shown reads back as no less, and under a millionth more" (amount: A
   back = read(show(amount)) else panic("it's a depth")
   expect amount <= back < amount + units_per_millionth
 }
+
+expect show_exact(round(units_per_mm / 4096 * 19_374, none)) == "4.72998046875"
+expect show_exact(round(units_per_mm / 4096 * 19_374, 2)) == "4.73"
+expect show_exact(round(units_per_mm / 8, 2)) == "0.13"
+expect show_exact(round(units_per_mm / 8 - 1, 2)) == "0.12"
+expect show_exact(round(units_per_mm / 256, 2)) == "0"
+expect show_exact(round(units_per_mm / 256 * 2559, 2)) == "10"
+expect show_exact(round(units_per_mm * 5 / 2, 0)) == "3"
+expect show_exact(round(units_per_mm / 128, 6)) == "0.007813"
+expect show_exact(round(4_000_000 * units_per_mm - (units_per_mm >> 20), 5)) == "4000000"

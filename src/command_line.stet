@@ -4,11 +4,12 @@
 // comes from one type. That's `Files`. Each command also has a type of its own, with text in place
 // of files, which gives its help, its errors and its other values.
 import cli
+import ./amounts { Places }
 import ./periods { HourNumber, Interval, Request }
 import ./scales { Bits }
 
 pub data Options { rain: cli.File, snow: cli.File, bits: Bits, max_error: Text, out: cli.File }
-pub data AmountsOptions { packed: cli.File, request: Request, inputs: Inputs? }
+pub data AmountsOptions { packed: cli.File, request: Request, places: Places?, inputs: Inputs? }
 pub data Inputs { rain: cli.File, snow: cli.File }
 
 // Rounds running totals of rain and snow to small integers that never decode to negative rain.
@@ -39,6 +40,7 @@ data AmountsLine {
   to: HourNumber?,      // the hour to end at, instead of the last
   interval: Interval?,  // end a period each N hours, instead of at each hour of the file
   running: Bool,        // begin every period at --from, which gives running totals
+  places: Places?,      // round to N decimal places, so that the amounts still add up
   rain: Text?,          // the rain that was packed: print the amounts' accuracy instead
   snow: Text?,          // the snow that was packed, which goes with --rain
 } where (rain is none) == (snow is none), "--rain and --snow have to be given together"
@@ -53,6 +55,7 @@ AmountsLine is cli.Cli {
   from as "--from H"
   to as "--to H"
   interval as "--every N"
+  places as "--places N"
 }
 
 // It needs every option of both commands, to tell their values from the operands.
@@ -66,6 +69,7 @@ data Files {
   to: Text?,
   interval: Text?,
   running: Bool,
+  places: Text?,
   rain: cli.File?,
   snow: cli.File?,
 }
@@ -123,7 +127,7 @@ pub fn read_amounts_options() -> AmountsOptions {
     none
   }
 
-  AmountsOptions { packed: files.second, request, inputs }
+  AmountsOptions { packed: files.second, request, places: line.places, inputs }
 }
 
 fn parse<T: cli.Cli + Owned>() -> T {

@@ -11,7 +11,12 @@ test "each period has a heading and three grids, which keep their rows" {
   )
 
   var text = List<u8>()
-  write(file, [Period { from: 0, to: 1 }, Period { from: 1, to: 2 }], piece => text.extend(piece))
+  write(
+    file,
+    [Period { from: 0, to: 1 }, Period { from: 1, to: 2 }],
+    none,
+    piece => text.extend(piece),
+  )
   expect text.utf8() == """
     from start to hour 6
     rain

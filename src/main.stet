@@ -1,5 +1,6 @@
 // rainpack RAIN SNOW --bits N --max-error MM --out FILE
-// rainpack amounts PACKED [--from H] [--to H] [--every N] [--running] [--rain FILE --snow FILE]
+// rainpack amounts PACKED [--from H] [--to H] [--every N] [--running] [--places N]
+//   [--rain FILE --snow FILE]
 part main_amounts
 
 import cli

@@ -305,3 +305,140 @@ test "the inputs have to be valid, and have the packed file's hours and shape" w
     }
   })
 }
+
+test "--places shortens the amounts" with scenarios {
+  with_tool(() => {
+    write_file(
+      "p",
+      "bits 16\nrows 1\ncolumns 3\n"
+        + "\nhour 1 step 0.0001220703125\nrain\n0 6964 9830\nsnow\n3522 0 2458\ntotal\n3522 6964 12288\n"
+        + "\nhour 2 step 0.000244140625\nrain\n0 3482 24289\nsnow\n1843 0 1229\ntotal\n1843 3482 25518\n",
+    )
+
+    stdout = "from start to hour 1\nrain\n0 0.85 1.2\nsnow\n0.43 0 0.3\ntotal\n0.43 0.85 1.5\n\n"
+      + "from hour 1 to hour 2\nrain\n0 0 4.73\nsnow\n0.02 0 0\ntotal\n0.02 0 4.73\n"
+    expect run_command("amounts p --places 2") == CommandResult { stdout }
+  })
+}
+
+test "--places takes a half up, and leaves no trailing zeros or bare point" with scenarios {
+  with_tool(() => {
+    write_file(
+      "p",
+      "bits 12\nrows 2\ncolumns 2\n"
+        + "\nhour 1 step 0.00390625\nrain\n32 1\n2559 0\nsnow\n0 0\n0 160\ntotal\n32 1\n2559 160\n",
+    )
+
+    stdout = "from start to hour 1\nrain\n0.13 0\n10 0\nsnow\n0 0\n0 0.63\ntotal\n0.13 0\n10 0.63\n"
+    expect run_command("amounts p --places 2") == CommandResult { stdout }
+  })
+}
+
+test "--places works with --from and --every" with scenarios {
+  with_tool(() => {
+    write_file(
+      "p",
+      "bits 12\nrows 1\ncolumns 2\n"
+        + "\nhour 3 step 0.0625\nrain\n16 0\nsnow\n0 32\ntotal\n16 32\n"
+        + "\nhour 6 step 0.0625\nrain\n49 0\nsnow\n0 47\ntotal\n49 47\n"
+        + "\nhour 9 step 0.0625\nrain\n178 0\nsnow\n0 79\ntotal\n178 79\n"
+        + "\nhour 12 step 0.0625\nrain\n178 32\nsnow\n0 79\ntotal\n178 111\n"
+        + "\nhour 15 step 0.0625\nrain\n1619 32\nsnow\n16 350\ntotal\n1635 382\n",
+    )
+
+    stdout = "from hour 3 to hour 9\nrain\n10 0\nsnow\n0 3\ntotal\n10 3\n\n"
+      + "from hour 9 to hour 15\nrain\n90 2\nsnow\n1 17\ntotal\n91 19\n"
+    expect run_command("amounts p --from 3 --every 6 --places 0") == CommandResult { stdout }
+  })
+}
+
+test "--places works with --running and --to" with scenarios {
+  with_tool(() => {
+    write_file(
+      "p",
+      "bits 12\nrows 1\ncolumns 1\n"
+        + "\nhour 1 step 0.00390625\nrain\n77\nsnow\n0\ntotal\n77\n"
+        + "\nhour 2 step 0.0078125\nrain\n141\nsnow\n64\ntotal\n205\n"
+        + "\nhour 3 step 0.0078125\nrain\n256\nsnow\n90\ntotal\n346\n",
+    )
+
+    stdout = "from start to hour 1\nrain\n0.3\nsnow\n0\ntotal\n0.3\n\n"
+      + "from start to hour 2\nrain\n1.1\nsnow\n0.5\ntotal\n1.6\n"
+    expect run_command("amounts p --running --to 2 --places 1") == CommandResult { stdout }
+  })
+}
+
+test "--places 6 prints a trace and a flood" with scenarios {
+  with_tool(() => {
+    write_file(
+      "p",
+      "bits 32\nrows 1\ncolumns 2\n"
+        + "\nhour 0 step 0.00000095367431640625\nrain\n1 0\nsnow\n0 0\ntotal\n1 0\n"
+        + "\nhour 6 step 0.00048828125\nrain\n2 2048000000\nsnow\n2048 2048000000\ntotal\n2050 4096000000\n",
+    )
+
+    stdout = "from start to hour 0\nrain\n0.000001 0\nsnow\n0 0\ntotal\n0.000001 0\n\n"
+      + "from hour 0 to hour 6\nrain\n0.000976 1000000\nsnow\n1 1000000\ntotal\n1.000976 2000000\n"
+    expect run_command("amounts p --places 6") == CommandResult { stdout }
+  })
+}
+
+test "with --places, the accuracy is that of what would be printed" with scenarios {
+  with_tool(() => {
+    write_file(
+      "p",
+      "bits 8\nrows 1\ncolumns 2\n"
+        + "\nhour 1 step 0.015625\nrain\n13 0\nsnow\n0 64\ntotal\n13 64\n"
+        + "\nhour 2 step 0.03125\nrain\n10 93\nsnow\n0 32\ntotal\n10 125\n",
+    )
+
+    write_file("r", "hour 1\n0.2 0\nhour 2\n0.31 2.9\n")
+    write_file("s", "hour 1\n0 1.004\nhour 2\n0 1.004\n")
+    stdout = "rain: worst error 0.200000 mm, wet 3, lost 2\n"
+      + "snow: worst error 0.004000 mm, wet 1, lost 0\n"
+      + "total: worst error 0.200000 mm, wet 4, lost 2\n"
+    expect run_command("amounts p --places 0 --rain r --snow s") == CommandResult { stdout }
+  })
+}
+
+test "rounded amounts add up, where rounding each on its own wouldn't" with scenarios {
+  with_tool(() => {
+    // Each hour has 0.125 mm of rain, and as much snow.
+    write_file(
+      "p",
+      "bits 4\nrows 1\ncolumns 1\n"
+        + "\nhour 1 step 0.125\nrain\n1\nsnow\n1\ntotal\n2\n"
+        + "\nhour 2 step 0.125\nrain\n2\nsnow\n2\ntotal\n4\n",
+    )
+
+    first = "from start to hour 1\nrain\n0.13\nsnow\n0.13\ntotal\n0.26\n"
+    second = "from hour 1 to hour 2\nrain\n0.12\nsnow\n0.12\ntotal\n0.24\n"
+    both = "from start to hour 2\nrain\n0.25\nsnow\n0.25\ntotal\n0.5\n"
+    expect run_command("amounts p --places 2") == CommandResult { stdout: "{first}\n{second}" }
+    expect run_command("amounts --places 2 p --from 1") == CommandResult { stdout: second }
+    expect run_command("amounts p --places 2 --every 2") == CommandResult { stdout: both }
+  })
+}
+
+test "--places takes only 0 to 6, and only for amounts" with scenarios {
+  with_tool(() => {
+    write_file(
+      "p",
+      "bits 8\nrows 1\ncolumns 2\n"
+        + "\nhour 1 step 0.015625\nrain\n13 0\nsnow\n0 64\ntotal\n13 64\n"
+        + "\nhour 2 step 0.03125\nrain\n10 93\nsnow\n0 32\ntotal\n10 125\n",
+    )
+
+    for value in ["7", "-1", "1.5", "2.0", "1e0", "two", "99999999999999999999", ""] {
+      refused = run_command("amounts p --places {value}")
+      expect refused is CommandResult { exit_code: 2, stdout: "", .. }
+      expect refused.stderr.contains("--places")
+    }
+
+    expect run_command("rain snow -b 3 -e 1 -o out --places 2")
+      is CommandResult { exit_code: 2, stdout: "", .. }
+    expect read_file("out") is none
+    expect run_command("amounts --help").stdout.contains("--places N")
+    expect not run_command("--help").stdout.contains("--places")
+  })
+}

@@ -22,10 +22,11 @@ fn run_amounts(options: AmountsOptions) {
   claim if fails Failure { cause: :bad_input, .. } { print never called }
   claim never uses Stdout except [print]
 
-  // It lists the periods that were asked for, of the file that it read.
-  claim before listing.write(file, chosen, _) {
+  // It lists the periods that were asked for, of the file that it read, to the places asked for.
+  claim before listing.write(file, chosen, places, _) {
     unpacking.read returned file
       and periods.choose(file.hour_numbers(), options.request) returned chosen
+      and places == options.places
   }
 
   file = read_packed(options.packed.path(), "{options.packed}")
@@ -35,10 +36,13 @@ fn run_amounts(options: AmountsOptions) {
 
   if options.inputs is some(inputs) {
     forecast = read_forecast(inputs.rain, inputs.snow)
-    report = accuracy.report(file, forecast, chosen) catch e { fail bad_input(e.message) }
+    report = accuracy.report(file, forecast, chosen, options.places) catch e {
+      fail bad_input(e.message)
+    }
+
     print(report)
   } else {
-    listing.write(file, chosen, text => print(text))
+    listing.write(file, chosen, options.places, text => print(text))
   }
 }
 

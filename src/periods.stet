@@ -1,4 +1,5 @@
 // Splits the span that a user asks for into periods.
+import ./amounts { Places }
 import ./forecast { Field }
 import ./grids { Invalid }
 import ./reading_rules
@@ -16,13 +17,25 @@ pub data Request {
 
 pub data Period { from: Mark, to: Mark } where from < to
 
-// Returns what fell at a location in this period, in units.
-pub fn Period.amount(self, file: Unpacked, field: Field, location: Int) -> Int {
+// Returns what fell at a location in this period, in units, as it's printed.
+pub fn Period.amount(self, file: Unpacked, field: Field, location: Int, places: Places?) -> Int {
   require @to <= file.hours.size and 0 <= location < file.hours[0].rain.size
-  claim result == reading_rules.fallen(file, self, field, location)
+  claim result == reading_rules.printed(file, self, field, location, places)
   claim result >= 0
 
-  decoded(file.hours, @to, field, location) - decoded(file.hours, @from, field, location)
+  running_total(file, @to, field, location, places)
+    - running_total(file, @from, field, location, places)
+}
+
+// Only the running totals of rain and of snow are rounded. If each amount were rounded on its own,
+// rain and snow wouldn't add up to their total, nor periods to their span.
+fn running_total(file: Unpacked, mark: Mark, field: Field, location: Int, places: Places?) -> Int {
+  if field is not :total {
+    return amounts.round(decoded(file.hours, mark, field, location), places)
+  }
+
+  amounts.round(decoded(file.hours, mark, :rain, location), places)
+    + amounts.round(decoded(file.hours, mark, :snow, location), places)
 }
 
 // `hours` has the numbers of the file's hours.

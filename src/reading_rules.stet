@@ -1,5 +1,5 @@
 // What a user can rely on when a packed file is read back. Only claims use these.
-import ./amounts { Limit, units_per_mm }
+import ./amounts { Limit, Places, units_per_mm }
 import ./forecast { Field, Forecast }
 import ./packing { Packing }
 import ./periods { Period }
@@ -44,6 +44,34 @@ pub spec fn total_at(hours: [Hour], mark: Int, field: Field, location: Int) -> I
 pub spec fn fallen(file: Unpacked, period: Period, field: Field, location: Int) -> Int {
   total_at(file.hours, period.to, field, location)
     - total_at(file.hours, period.from, field, location)
+}
+
+// What's printed for that: the same, but with the totals of rain and of snow rounded first.
+pub spec fn printed(
+  file: Unpacked,
+  period: Period,
+  field: Field,
+  location: Int,
+  places: Places?,
+) -> Int {
+  rounded_at(file.hours, period.to, field, location, places)
+    - rounded_at(file.hours, period.from, field, location, places)
+}
+
+pub spec fn rounded_at(
+  hours: [Hour],
+  mark: Int,
+  field: Field,
+  location: Int,
+  places: Places?,
+) -> Int {
+  rain = amounts.rounded(total_at(hours, mark, :rain, location), places)
+  snow = amounts.rounded(total_at(hours, mark, :snow, location), places)
+  match field {
+    :rain => rain
+    :snow => snow
+    :total => rain + snow
+  }
 }
 
 // The periods cover the span, and each begins where the one before ends.
