@@ -53,9 +53,12 @@ def finest_step(grid, bits):
     return next(step for step in steps if (2**bits - 1) * step >= wettest)
 
 
-def round_alone(grid, bits):
-    step = finest_step(grid, bits)
+def round_to(grid, step):
     return [math.floor(depth / step + Fraction(1, 2)) * step for depth in grid]
+
+
+def round_alone(grid, bits):
+    return round_to(grid, finest_step(grid, bits))
 
 
 def read_packed(bits, rows, columns, numbers, totals):
@@ -159,6 +162,34 @@ def check_amounts(options, periods, numbers, columns, exact, decoded):
     assert amounts(*options, "--rain", "rain", "--snow", "snow") == report
 
 
+def read_amounts(*options):
+    """Returns the words of each period, in the order that they're printed."""
+    periods = amounts(*options).split("\n\n")
+    return [re.sub(r"(?m)^[a-z].*", "", period).split() for period in periods]
+
+
+def check_rounding_rules(places, numbers):
+    """Checks what has to hold of rounded amounts, without knowing how they're rounded."""
+    hourly = read_amounts("--places", places)
+    for word, exact in zip(cells(hourly), cells(read_amounts()), strict=True):
+        assert re.fullmatch(r"\d+(\.\d*[1-9])?", word) and len(word.partition(".")[2]) <= places
+        assert abs(Fraction(word) - Fraction(exact)) < Fraction(2, 10**places)
+        assert exact != "0" or word == "0"
+
+    values = [list(map(Fraction, period)) for period in hourly]
+    size = len(values[0]) // 3
+    for period in values:
+        assert [r + s for r, s in zip(period[:size], period[size:])] == period[2 * size :]
+    [span] = read_amounts("--places", places, "--every", numbers[-1])
+    assert list(map(sum, zip(*values))) == list(map(Fraction, span))
+
+
+def round_totals(decoded, places):
+    unit = Fraction(1, 10**places)
+    rain, snow = ([round_to(grid, unit) for grid in grids] for grids in decoded[:2])
+    return [rain, snow, [[r + s for r, s in zip(*grids)] for grids in zip(rain, snow)]]
+
+
 def check(rng, bits, rows, columns, hours, grain, most):
     locations = rows * columns
     numbers = sorted(rng.sample(range(100), hours))
@@ -175,11 +206,18 @@ def check(rng, bits, rows, columns, hours, grain, most):
         assert all(d == 0 if e == 0 else d >= 0 for e, d in zip(*map(falls, part)))
     check_report(done.stdout, bits, rows, columns, exact, decoded)
 
-    check_amounts([], [(end - 1, end) for end in range(hours)], numbers, columns, exact, decoded)
+    hourly = [(end - 1, end) for end in range(hours)]
+    check_amounts([], hourly, numbers, columns, exact, decoded)
     first, last = sorted(rng.sample(range(hours), 2))
     options = ["--from", numbers[first], "--to", numbers[last], "--running"]
     running = [(first, end) for end in range(first + 1, last + 1)]
     check_amounts(options, running, numbers, columns, exact, decoded)
+
+    places = bits % 7  # Each number of places meets both coarse steps and fine ones.
+    rounded = round_totals(decoded, places)
+    check_amounts(["--places", places], hourly, numbers, columns, exact, rounded)
+    check_amounts([*options, "--places", places], running, numbers, columns, exact, rounded)
+    check_rounding_rules(places, numbers)
 
     # The file's worst error is the least limit that's met, and the limit changes nothing else.
     off = [max(three) for three in zip(*map(errors, exact, decoded))]
