@@ -63,9 +63,23 @@ pub fn round(units: Int, places: Places?) -> Int {
 }
 
 pub spec fn rounded(units: Int, places: Places?) -> Int {
+  opaque
+
+  claim if places is some(count) {
+    unit = place_value(count)
+    result % unit == 0 and -unit < 2 * (result - units) <= unit
+  } else {
+    result == units
+  }
+
   count = places else return units
   excess = units.floor_mod(place_value(count))
   if 2 * excess < place_value(count) { units - excess } else { units - excess + place_value(count) }
+}
+
+pub proof fn rounding_keeps_order(low: Int, high: Int, places: Places?) {
+  require low <= high
+  claim rounded(low, places) <= rounded(high, places)
 }
 
 // What a 1 in that decimal place of a millimetre is worth, in units.
@@ -85,6 +99,10 @@ pub fn show(units: Int) -> Text {
 pub fn show_exact(units: Int) -> Text {
   require units >= 0
   claim is_decimal_for(result, units)
+  claim every places: Places {
+    if units % place_value(places) == 0 { places_in(result) <= places }
+  }
+
   claim not result.has(' ') and not result.has('\n')
 
   whole = "{units / units_per_mm}"
@@ -93,6 +111,9 @@ pub fn show_exact(units: Int) -> Text {
     invariant 0 <= rest < units_per_mm and are_digits(fraction)
     invariant value_of_digits(whole + fraction, 10) * units_per_mm + rest
       == units * 10.power(fraction.size)
+    invariant every places: Places {
+      if units % place_value(places) == 0 { fraction.size <= places }
+    }
 
     digit = rest * 10 / units_per_mm
     fraction.push(u8('0' + digit))
@@ -111,6 +132,9 @@ pub spec fn is_decimal_for(text: [u8], units: Int) -> Bool {
     and are_digits(fraction)
     and value_of_digits(whole + fraction, 10) * units_per_mm == units * 10.power(fraction.size)
 }
+
+// How many digits follow the point.
+pub spec fn places_in(text: [u8]) -> Int { (text.cut('.').1 else []).size }
 
 spec fn are_digits(text: [u8]) -> Bool {
   every byte in text { '0' <= byte <= '9' }

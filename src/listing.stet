@@ -101,5 +101,6 @@ spec fn is_row(
   words.size == count and every column in 0..count {
     amount = printed(file, period, field, row * file.columns + column, places)
     amounts.is_decimal_for(words[column], amount)
+      and if places is some(most) { amounts.places_in(words[column]) <= most }
   }
 }

@@ -23,6 +23,16 @@ pub fn Period.amount(self, file: Unpacked, field: Field, location: Int, places: 
   claim result == reading_rules.printed(file, self, field, location, places)
   claim result >= 0
 
+  // Rounding leaves a dry period dry, and costs less than two units of the last place.
+  spec exact = reading_rules.fallen(file, self, field, location)
+  claim if places is none or exact == 0 { result == exact }
+  claim if places is some(count) {
+    unit = amounts.place_value(count)
+    result % unit == 0 and (result - exact).abs() < if field is :total { 2 * unit } else { unit }
+  }
+
+  proof reading_rules.rounding_is_harmless(file, self, field, location, places)
+
   running_total(file, @to, field, location, places)
     - running_total(file, @from, field, location, places)
 }

@@ -90,9 +90,48 @@ pub proof fn nothing_is_negative(file: Unpacked, from: Int, to: Int, field: Fiel
   if from < to { nothing_is_negative(file, from, to - 1, field, location) }
 }
 
-pub proof fn parts_add_up(file: Unpacked, period: Period, location: Int) {
-  claim fallen(file, period, :rain, location) + fallen(file, period, :snow, location)
-    == fallen(file, period, :total, location)
+pub proof fn rounding_is_harmless(
+  file: Unpacked,
+  period: Period,
+  field: Field,
+  location: Int,
+  places: Places?,
+) {
+  require period.to <= file.hours.size and 0 <= location < file.rows * file.columns
+
+  spec amount = printed(file, period, field, location, places)
+  claim amount >= 0
+  claim if fallen(file, period, field, location) == 0 { amount == 0 }
+  claim if places is some(count) { amount % amounts.place_value(count) == 0 }
+
+  part_is_not_negative(file, period, :rain, location, places)
+  part_is_not_negative(file, period, :snow, location, places)
+}
+
+proof fn part_is_not_negative(
+  file: Unpacked,
+  period: Period,
+  part: Field,
+  location: Int,
+  places: Places?,
+) {
+  require part is not :total
+  require period.to <= file.hours.size and 0 <= location < file.rows * file.columns
+  claim fallen(file, period, part, location) >= 0
+  claim printed(file, period, part, location, places) >= 0
+
+  nothing_is_negative(file, period.from, period.to, part, location)
+  amounts.rounding_keeps_order(
+    total_at(file.hours, period.from, part, location),
+    total_at(file.hours, period.to, part, location),
+    places,
+  )
+}
+
+pub proof fn parts_add_up(file: Unpacked, period: Period, location: Int, places: Places?) {
+  claim printed(file, period, :rain, location, places)
+      + printed(file, period, :snow, location, places)
+    == printed(file, period, :total, location, places)
 }
 
 pub proof fn periods_add_up(
@@ -101,23 +140,30 @@ pub proof fn periods_add_up(
   span: Period,
   field: Field,
   location: Int,
+  places: Places?,
 ) {
   require is_split(parts, span)
-  claim parts.sum(part => fallen(file, part, field, location))
-    == fallen(file, span, field, location)
+  claim parts.sum(part => printed(file, part, field, location, places))
+    == printed(file, span, field, location, places)
 
-  chain_adds_up(file, parts, field, location)
+  chain_adds_up(file, parts, field, location, places)
 }
 
-proof fn chain_adds_up(file: Unpacked, parts: [Period], field: Field, location: Int) {
+proof fn chain_adds_up(
+  file: Unpacked,
+  parts: [Period],
+  field: Field,
+  location: Int,
+  places: Places?,
+) {
   require parts.size > 0 and every at in 1..parts.size { parts[at].from == parts[at - 1].to }
-  claim parts.sum(part => fallen(file, part, field, location))
-    == total_at(file.hours, parts[parts.size - 1].to, field, location)
-      - total_at(file.hours, parts[0].from, field, location)
+  claim parts.sum(part => printed(file, part, field, location, places))
+    == rounded_at(file.hours, parts[parts.size - 1].to, field, location, places)
+      - rounded_at(file.hours, parts[0].from, field, location, places)
   decreases parts.size
 
   if parts.size > 1 {
-    chain_adds_up(file, parts[..parts.size - 1], field, location)
+    chain_adds_up(file, parts[..parts.size - 1], field, location, places)
   }
 }
 
