@@ -120,7 +120,6 @@ proof fn part_is_not_negative(
   claim fallen(file, period, part, location) >= 0
   claim printed(file, period, part, location, places) >= 0
 
-  nothing_is_negative(file, period.from, period.to, part, location)
   amounts.rounding_keeps_order(
     total_at(file.hours, period.from, part, location),
     total_at(file.hours, period.to, part, location),
