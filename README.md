@@ -63,7 +63,8 @@ are all exact in 64-bit floats.
 
 ## Reading amounts back
 
-    rainpack amounts PACKED [--from H] [--to H] [--every N] [--running] [--rain FILE --snow FILE]
+    rainpack amounts PACKED [--from H] [--to H] [--every N] [--running] [--places N]
+                            [--rain FILE --snow FILE]
 
 That prints what fell between hours, in millimetres, as exact decimals. For the file above,
 `tmp/main amounts tmp/packed.txt --from 2` has one period. A blank line would come before another.
@@ -84,6 +85,15 @@ That prints what fell between hours, in millimetres, as exact decimals. For the 
 - A period ends at each hour of the file. With `--every N`, they end each N hours after `--from`,
   and at `--to`. If the file lacks one of those hours, it's refused, and never interpolated.
 - With `--running`, every period begins at `--from`, which gives running totals.
+- With `--places N`, from 0 to 6, amounts have at most N decimal places, and no trailing zeros. At
+  two places, a running total of `4.72998046875` prints as `4.73`, and `9.99609375` as `10`.
+
+**Rounded amounts still add up.** `--places` rounds the running totals of rain and of snow, with a
+half going up, and takes every amount from those. So rain plus snow equals total, periods add up to
+their span, and a dry period gives 0. In return, an amount isn't always the nearest one. At two
+places, two hours of 0.125 mm print as `0.13` and `0.12`, and 0.125 mm each of rain and snow has a
+total of `0.26`. Rain and snow move by less than one unit of the last place, and their total by less
+than two.
 
 Packing's limit and report cover only running totals. An amount can be off by twice the limit, and
 light rain can decode to none. To measure that for the chosen periods, give the original inputs by
@@ -94,7 +104,8 @@ light rain can decode to none. To measure that for the chosen periods, give the 
     total: worst error 0.145000 mm, wet 14, lost 0
 
 Errors are rounded up. `wet` counts the exact amounts of 0.1 mm or more, and `lost` those of them
-that decode to 0.
+that would print as 0. With `--places`, it measures the rounded amounts, to show what the shorter
+numbers cost. The worst error still has six places.
 
 The whole file is checked before anything is printed. Blank lines, comments and CR LF are treated as
 in the inputs. The file is refused at its first wrong line, or its last if it ends early, when:
@@ -151,9 +162,13 @@ These are proved for any forecast that the command has read, at every budget.
 
 **Amounts,** for any packed file that's accepted (src/reading_rules.stet, src/periods.stet,
 src/listing.stet and src/main_amounts.stet)
-- An amount is the decoded total at its period's end less that at its beginning. It's never
-  negative, and rain plus snow equals total.
-- However a span is split into periods, their amounts add up exactly to the span's.
+- An amount is the decoded total at its period's end less that at its beginning. With `--places`,
+  the totals of rain and of snow are first rounded to the nearest, with a half going up.
+- Rounded or not, an amount is never negative, and rain plus snow equals total. However a span is
+  split into periods, their amounts add up exactly to the span's.
+- With `--places N`, no amount in a period's text has more than N decimal places. Rain and snow are
+  less than one unit of the Nth place from their unrounded amounts, and the total less than two. An
+  amount of 0 stays 0.
 - The periods begin and end where the options say. A span that the file has is only refused if
   `--every` needs an hour that's missing.
 - A period's text has the three grids, and each word is the exact decimal of its cell's amount.
