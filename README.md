@@ -134,20 +134,20 @@ These are proved for any forecast that the command has read, at every budget.
 - Rain, snow and their total are each within the error limit. Nothing is saved otherwise.
 - Each hour's step is the finest power of two, from 2^-20 mm up, at which the largest integer
   reaches that hour's wettest total. It's a multiple of the step before.
-- Each location has the least worst error that those steps allow.
+- Each location has the least worst error that those steps and the rules above allow.
 - No other number of bits within the budget has a smaller worst error on its own steps, and a tie
   goes to the most bits. So a larger budget never refuses a limit that a smaller one meets.
-- Packing always ends, and never overflows or panics. That doesn't say how long it takes.
+- Choosing the integers always ends, and never overflows or panics. How long it takes isn't proved.
 
 **A refusal** (`pack`, and `run` and `pack_command` in src/main.stet)
 - The command refuses a budget, and exits with 1, just when no integers could keep the rules above
   within the limit, in that many bits or fewer. It then writes no file. Steps other than the finest
   powers of two can do better (NOTES.md).
-- The least error that it names can be reached, and can't be beaten under those rules. With the best
-  number of bits, the row and column that it names can't do better. The error is shown rounded up to
-  six places, and works as `--max-error`.
-- Otherwise it goes on to save the grids at `--out`, having checked that that's neither input. With
-  valid options, it only exits with 0 if they were saved.
+- The least error that it names can be reached, and can't be beaten under those rules. The row and
+  column that it names have that error in the best packing. The error is shown rounded up to six
+  places, and works as `--max-error`.
+- If the budget isn't refused, it goes on to save the grids at `--out`, which it has checked isn't
+  one of the inputs. With valid options, it only exits with 0 if they were saved.
 
 **The text** (src/layout.stet, and `whole_text` in src/output.stet)
 - Split into lines and words, the output has the header, and each hour's number, step and three
@@ -156,38 +156,40 @@ These are proved for any forecast that the command has read, at every budget.
   snow's.
 
 **The input** (src/amounts.stet, src/grids.stet and src/forecast.stet)
-- A number that's in range, with at most six places, is converted exactly. Any other is refused.
-- A forecast is only accepted if its hours increase, its grids have one shape and no total
-  decreases. The rain comes from the first file and the snow from the second.
+- A number that's in range, with at most six places, is converted exactly.
+- In the forecast that gets packed, the hours increase, every grid has the same number of cells and
+  no total decreases. The rain comes from the first file and the snow from the second.
 
 **Amounts,** for any packed file that's accepted (src/reading_rules.stet, src/periods.stet,
 src/listing.stet and src/main_amounts.stet)
-- An amount is the decoded total at its period's end less that at its beginning. With `--places`,
-  the totals of rain and of snow are first rounded to the nearest, with a half going up.
+- An amount is the decoded total at its period's end less that at its beginning. For a rounded
+  amount, the totals of rain and of snow are first rounded to the nearest, with a half going up.
 - Rounded or not, an amount is never negative, and rain plus snow equals total. However a span is
   split into periods, their amounts add up exactly to the span's.
-- With `--places N`, no amount in a period's text has more than N decimal places. Rain and snow are
-  less than one unit of the Nth place from their unrounded amounts, and the total less than two. An
-  amount of 0 stays 0.
-- The periods begin and end where the options say. A span that the file has is only refused if
-  `--every` needs an hour that's missing.
+- An amount that's rounded to N places is written with at most N. Rounding moves rain and snow by
+  less than one unit of the Nth place, and the total by less than two. An amount of 0 stays 0.
+- Given the list of the file's hours, the periods begin and end where the options say. A valid
+  `--from` and `--to` are only refused if `--every` needs an hour that's missing.
 - A period's text has the three grids, and each word is the exact decimal of its cell's amount.
 - No amounts are printed until the file has been accepted, or if anything is refused. No file is
   written.
 - Packing never chooses a step above 2^21, or an integer that decodes to over 4,000,000 mm.
 
-The proofs start at the grids that were read, and stop at the text that's handed over to be saved,
-or at one period's text. They assume that Stet's standard library keeps its own claims. These jobs
-are only tested:
-- Parsing the options, accepting every valid input file, and putting its numbers in the right cells.
+The proofs assume that Stet's standard library keeps its own claims.
+
+**Only tested**
+- Parsing the options.
+- Reading the inputs: accepting every valid file, putting its numbers in the right cells, and
+  refusing a bad number, a total that decreases, or hours or shapes that don't match.
 - Getting the text onto the disk, and that a crash leaves no partial file at `--out`.
-- That `amounts` accepts every file that packing writes, and puts its integers in the right cells.
-  A dry period giving 0 rests on that.
-- That it refuses each kind of damage, at the right line.
-- Its headings, printing the periods in order, leaving off trailing zeros, and its accuracy figures.
+- Reading a packed file: accepting every one that packing writes, getting its hours, steps and
+  integers right, and refusing each kind of damage at the right line. That a dry period gives 0
+  depends on this.
+- That `amounts` prints every period, in order, under the right heading, and applies `--places` to
+  each.
+- Leaving off trailing zeros.
 - That decoding is exact in 64-bit floats.
-- The report, and the wording of messages. Only two small parts of the report are proved: that
-  independent rounding goes to the nearest step, and that a mean is rounded up.
+- The figures in packing's report and in the accuracy lines, and the wording of messages.
 
 Reading, writing the text and reporting aren't proved to end, and their overflows and indexes are
 checked at run time.
