@@ -46,3 +46,39 @@ none of them, but README.md could be read as saying that the proofs rule them ou
 - Pairing rain of 2 x 3 cells with snow of 3 x 2.
 - Choosing periods as if the file's hours were 1, 2, 3 and so on.
 - Rounding down, and not to the nearest step, in the report's independent rounding.
+
+## 2027-01-07, at e9a0667
+
+**No bug found.** This review looked where the one above didn't. It left out what's called proved,
+as its issue asked.
+
+### What was tried
+- Time, on over 2,000 one-year histories of one location, with rain and snow in turn, by day and
+  night or at random, in gauge readings of 0.1 to 2 mm. The slowest took 2.7 s, and led to the
+  item for the owner below.
+- Simulated weather with seasons: 30 years at one station took 4 to 21 s at 16 and 32 bits, and 10
+  years at 16 stations under 2 s. `amounts` read 262,800 hours in 0.3 s, with `--running` too.
+- Grids of 1 x 1,000,000 and 1,000,000 x 1, and 1,104 hours of 60 x 60 in multiples of 1/64 mm. Each
+  run took under a second.
+- README.md's "about three quarters of the last hour's step", on storms of 100 x 100 cells for 66
+  and 360 hours. From 1 to 16 bits, the worst error was 0.64 to 0.77 of that step.
+- Options before the files, `-b8`, `--out=`, `--`, files named `-r`, `help` and `amounts`, one file
+  as both inputs, inputs from pipes, and the largest `--every`.
+- `--out` as a hard link to an input, a folder, `rain/`, `dir/../rain`, a name of 255 bytes, and a
+  private file, which stayed private. No input was harmed.
+- Inputs in UTF-16, with bare CRs or with no-break spaces, which are refused, and with form feeds or
+  `hour1`, which are packed. A missing-value marker of 9999 is in range, so it's packed as rain.
+
+### For the owner to decide
+1. **Packing time can grow with the square of the hours.** These ten years at one location take
+   175 s, and the same totals without the `.3` and `.7` take 1 s:
+
+       seq 87600 | awk '{ print "hour", $1; print int($1 / 2) ".3" }' > rain
+       seq 87600 | awk '{ print "hour", $1; print int(($1 + 1) / 2) ".7" }' > snow
+       tmp/main rain snow --bits 32 --max-error 1 --out packed
+
+   The pattern takes 2.7 s for one year, 10 s for two and 36 s for four. It needn't be regular:
+   30 years of showers in 0.5 mm readings, from the same 0.3 and 0.7, with each wet hour rain or
+   snow at random, took 156 s at 32 bits and 5 s at 16. It isn't counted as a bug, since it took a
+   decade or more of made-up weather to reach minutes, and a forecast is far shorter. But nothing
+   limits the hours, so it matters if long station records are to be packed.
