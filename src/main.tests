@@ -223,6 +223,17 @@ test "a damaged file prints nothing, even if the hours asked for are whole" with
   })
 }
 
+test "a packed file that's cut just after a whole hour doesn't read as less rain" with scenarios {
+  with_tool(() => {
+    expect run_command("rain snow -b 6 -e 1 -o p").exit_code == 0
+    whole = read_file("p") else panic("it was packed")
+    cut = whole.cut_text("\nhour 2").0
+    write_file("p", cut)
+    expect run_command("amounts p --every 24")
+      == failure(2, "p: line {cut.lines().size}: the file ends early")
+  })
+}
+
 test "amounts refuses bad options, and prints nothing" with scenarios {
   with_tool(() => {
     write_file("p", packed)
