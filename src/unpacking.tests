@@ -121,6 +121,21 @@ test "a cut file is refused at its last line, unless it ends with a whole hour" 
   }
 }
 
+type FewHours = List<Weather> where it.size <= 11
+
+test "what packing writes is accepted whole, and refused if it's cut at any byte" (
+  weather: FewHours,
+  bits: Bits,
+) {
+  exact = forecast_from(weather)
+  whole = output.whole_text(exact, packing.pack(exact, bits, 2 * amounts.max_amount))
+  expect refusal(whole) == "accepted"
+  for size in 1..whole.size {
+    last_line = 1 + whole[..size - 1].count(byte => byte == '\n')
+    expect refusal(whole[..size]).starts_with("line {last_line}: ")
+  }
+}
+
 test "a comment or a blank line changes nothing, wherever it is" (comment: List<u8>) {
   var lines = sample.lines().map(line => concat([line, "\n"]))
   extra = concat([" \t#", comment.filter(byte => byte != '\n'), "\n \t\r\n"])
