@@ -42,7 +42,8 @@ Each input has a line `hour N` for each forecast hour, and below it a line of ru
 each row, as in [example/rain.txt](example/rain.txt). Totals are millimetres of water, from 0 to
 1,000,000, with at most six decimal places. Blank lines and lines that begin with `#` are skipped.
 
-The output has the lines `bits`, `rows` and `columns`, and then three grids for each hour:
+The output has the lines `bits`, `rows`, `columns` and `hours`, which says how many hours it holds.
+Then it has three grids for each hour:
 
     hour 2 step 0.125
     rain
@@ -110,13 +111,15 @@ numbers cost. The worst error still has six places.
 The whole file is checked before anything is printed. Blank lines, comments and CR LF are treated as
 in the inputs. The file is refused at its first wrong line, or its last if it ends early, when:
 - its layout, bits, shape or order of hours is one that packing couldn't write;
+- it has fewer or more hours than its `hours` line says, whichever hours are asked for;
 - its last line has no newline;
 - a step isn't a power of two from 2^-20 to 2^21, or is less than the one before;
 - an integer doesn't fit the file's bits, or decodes to over 4,000,000 mm;
 - a total isn't rain plus snow, or decoded rain or snow decreases.
 
-**A file that's cut just after a whole hour reads as a shorter forecast,** since it doesn't say how
-many hours it has. To catch that, give the last hour that you expect as `--to`.
+So a file that's cut short at any byte is refused. Older files, which have no `hours` line, are read
+too, but **an older file that's cut just after a whole hour reads as a shorter forecast.** To catch
+that, give the last hour that you expect as `--to`.
 
 It exits with 0 on success, 2 for bad options or a refusal, and 3 if it couldn't print.
 

@@ -17,12 +17,13 @@ pub spec fn are_first_hours(
 ) -> Bool {
   size = lines_per_hour(forecast)
   0 <= hours <= forecast.hours.size
-    and lines.size == 3 + hours * size
+    and lines.size == 4 + hours * size
     and lines[0] == "bits {packing.bits}"
     and lines[1] == "rows {rows(forecast)}"
     and lines[2] == "columns {forecast.columns}"
+    and lines[3] == "hours {forecast.hours.size}"
     and every hour in 0..hours {
-      is_hour(lines[3 + hour * size..3 + (hour + 1) * size], forecast, packing, hour)
+      is_hour(lines[4 + hour * size..4 + (hour + 1) * size], forecast, packing, hour)
     }
 }
 

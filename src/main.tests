@@ -11,6 +11,7 @@ const packed = """
   bits 3
   rows 2
   columns 2
+  hours 2
 
   hour 1 step 0.5
   rain
@@ -231,6 +232,29 @@ test "a packed file that's cut just after a whole hour doesn't read as less rain
     write_file("p", cut)
     expect run_command("amounts p --every 24")
       == failure(2, "p: line {cut.lines().size}: the file ends early")
+  })
+}
+
+test "a file needs just the hours that it says it has, whichever are asked for" with scenarios {
+  with_tool(() => {
+    shape = "bits 6\nrows 1\ncolumns 2\n"
+    first = "\nhour 6 step 0.125\nrain\n0 39\nsnow\n4 0\ntotal\n4 39\n"
+    second = "\nhour 12 step 0.25\nrain\n1 39\nsnow\n2 3\ntotal\n3 42\n"
+    write_file("whole", "{shape}hours 2\n{first}{second}")
+    write_file("short", "{shape}hours 2\n{first}")
+    write_file("long", "{shape}hours 1\n{first}{second}")
+    write_file("zero", "{shape}hours 0\n{first}{second}")
+
+    stdout = "from start to hour 12\nrain\n0.25 9.75\nsnow\n0.5 0.75\ntotal\n0.75 10.5\n"
+    expect run_command("amounts whole --every 24") == CommandResult { stdout }
+    for options in ["", "--to 6"] {
+      expect run_command("amounts short {options}")
+        == failure(2, "short: line 12: the file ends early")
+      expect run_command("amounts long {options}")
+        == failure(2, "long: line 14: the header says that the file ends after 1 hour")
+      expect run_command("amounts zero {options}")
+        == failure(2, "zero: line 4: expected `hours` and a whole number above 0")
+    }
   })
 }
 

@@ -46,6 +46,7 @@ fn header_text(forecast: Forecast, packing: Packing) -> Text {
   add_line(edit text, "bits {packing.bits}")
   add_line(edit text, "rows {forecast.rows()}")
   add_line(edit text, "columns {forecast.columns}")
+  add_line(edit text, "hours {forecast.hours.size}")
   text
 }
 

@@ -7,6 +7,7 @@ test "a grid that isn't square keeps its rows, and a total's code can take all 3
     bits 32
     rows 2
     columns 3
+    hours 1
 
     hour 6 step 0.00000095367431640625
     rain

@@ -46,16 +46,36 @@ pub fn decoded(hours: [Hour], mark: Mark, field: Field, location: Int) -> Int {
 
 // Each line is checked before the next is read, so a failure names the first that's wrong.
 pub fn read(take input: io.Reader) -> Unpacked {
+  // A file that says how many hours it has is only accepted with just that many.
+  claim if succeeds {
+    last read_header returned stated and (stated.hours is none or stated.hours == result.hours.size)
+  }
+
   var lines = Lines { input }, hours = List<Hour>()
   header = read_header(edit lines)
-  while lines.next() is some(heading) { hours.push(read_hour(edit lines, header, hours, heading)) }
+  while lines.next() is some(heading) {
+    if header.hours == hours.size {
+      fail lines.invalid("the header says that the file ends after {hours.size.with_noun("hour")}")
+    }
 
-  if hours.is_empty() { fail lines.ended_early() }
+    hours.push(read_hour(edit lines, header, hours, heading))
+  }
+
+  if hours.is_empty() or (header.hours is some(count) and hours.size < count) {
+    fail lines.ended_early()
+  }
+
   Unpacked { rows: header.rows, columns: header.columns, hours }
 }
 
 // A damaged header can give any shape, so no memory is reserved on its word.
-data Header { bits: Bits, rows: Count, columns: Count }
+data Header {
+  bits: Bits,
+  rows: Count,
+  columns: Count,
+  hours: Count?,  // older files don't say
+}
+
 type Count = Int where it >= 1
 
 fn read_header(edit lines: Lines) -> Header {
@@ -63,7 +83,13 @@ fn read_header(edit lines: Lines) -> Header {
     else fail lines.invalid("expected at most {scales.max_bits} bits")
   rows = read_count(edit lines, "rows")
   columns = read_count(edit lines, "columns")
-  Header { bits, rows, columns }
+  hours: Count? = if lines.next_starts_with("hours") {
+    read_count(edit lines, "hours")
+  } else {
+    none
+  }
+
+  Header { bits, rows, columns, hours }
 }
 
 fn read_count(edit lines: Lines, name: Str) -> Count {
@@ -193,13 +219,18 @@ fn whole_number(word: [u8]) -> Int? {
   if word.size > 1 and word[0] == '0' { none } else { word.parse_digits(10) }
 }
 
-// `number` is that of the last line that was read, counting from 1.
-type Lines { input: io.Reader, number: Size = 0 }
+type Lines {
+  input: io.Reader,
+  number: Size = 0,          // that of the last line that was read, counting from 1
+  peeked: List<u8>? = none,  // that line, if `next` has yet to return it
+}
 
 const byte_order_mark = "\u{feff}"
 
 // Returns the next line that isn't blank or a comment, without its LF or CR LF.
 fn Lines.next(edit self) -> List<u8>? {
+  if @peeked is not none { return @peeked.take() }
+
   loop {
     // `read_line` would hide whether the line had a newline.
     start = @input.position()
@@ -212,6 +243,12 @@ fn Lines.next(edit self) -> List<u8>? {
     line = if start == 0 { bytes.strip_prefix(byte_order_mark) else bytes[..] } else { bytes[..] }
     if not grids.is_blank_or_comment(line) { return copy (line.strip_suffix("\r") else line) }
   }
+}
+
+// The line is left for `next` to return.
+fn Lines.next_starts_with(edit self, prefix: Str) -> Bool {
+  @peeked = @next()
+  @peeked is some(line) and line.starts_with(prefix)
 }
 
 fn Lines.next_needed(edit self) -> List<u8> { @next() else fail @ended_early() }

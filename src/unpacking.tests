@@ -28,7 +28,7 @@ test "so do the least and greatest depths and hours, in every budget" {
   expect_round_trip(forecast_of(part, part), each(1..=scales.max_bits))
 }
 
-// Its hours begin at lines 5 and 16, and it has 25.
+// An older file, whose line 4 is blank. Its hours begin at lines 5 and 16, and it has 25.
 const sample = "bits 4\nrows 2\ncolumns 2\n"
   + "\nhour 1 step 0.5\nrain\n0 6\n3 0\nsnow\n1 0\n0 5\ntotal\n1 6\n3 5\n"
   + "\nhour 3 step 1\nrain\n0 3\n2 9\nsnow\n1 0\n0 6\ntotal\n1 3\n2 15\n"
@@ -51,6 +51,7 @@ const wrong_lines: List<(Int, Text, Text)> = [
   (2, "rows 0", "expected `rows` and a whole number above 0"),
   (2, "columns 2", "expected `rows` and a whole number above 0"),
   (3, "columns 2 2", "expected `columns` and a whole number above 0"),
+  (3, "hours 2", "expected `columns` and a whole number above 0"),
   (5, "hour 1", "expected a line such as `hour 1 step 0.5`"),
   (5, "hour -1 step 0.5", "expected a whole number after `hour`"),
   (5, "hour 9223372036854775808 step 0.5", "expected a whole number after `hour`"),
@@ -67,6 +68,7 @@ const wrong_lines: List<(Int, Text, Text)> = [
   (9, "0 0", "expected `snow`"),
   (14, "3 4", "column 2: the total isn't rain plus snow"),
   (15, "0 0", "expected a line such as `hour 1 step 0.5`"),
+  (15, "hours 2", "expected a line such as `hour 1 step 0.5`"),
   (16, "hour 1 step 1", "hour 1 can't follow hour 1"),
   (16, "hour 0 step 1", "hour 0 can't follow hour 1"),
   (16, "hour 3 step 0.25", "the step is less than in hour 1"),
@@ -83,6 +85,18 @@ test "the first wrong line is named, whatever follows it" {
   }
 }
 
+test "a file reads the same with or without its number of hours" {
+  line = each("hours 2", "hours 2\r", "# a comment\n\nhours 2")
+  expect unpacked_of(with_line(sample, 4, line)) == unpacked_of(sample)
+}
+
+test "the number of hours is spelled as strictly as the others" {
+  rest =
+    each("", "2", " 0", " -2", " +2", " 02", " 2.0", "  2", "\t2", " 2 ", " 9223372036854775808")
+  expect refusal(with_line(sample, 4, "hours{rest}"))
+    == "line 4: expected `hours` and a whole number above 0"
+}
+
 test "parts that fit are refused at their total if that doesn't" {
   expect refusal(with_line(with_line(sample, 22, "0 7"), 25, "2 16"))
     == "line 25: column 2: 16 doesn't fit in 4 bits"
@@ -92,6 +106,7 @@ test "a huge shape is refused where the file falls short of it" {
   tall = with_line(sample, 2, "rows {Int.max_value()}")
   expect refusal(tall) == "line 9: column 1: expected a whole number"
   expect refusal(with_line(tall, 3, "columns {Int.max_value()}")).starts_with("line 7: it has 2 ")
+  expect refusal(with_line(sample, 4, "hours {Int.max_value()}")) == "line 25: the file ends early"
 }
 
 fn one_cell(step: Str, rain: Int, snow: Int) -> Text {
@@ -107,7 +122,7 @@ test "nothing may decode to over 4,000,000 mm" {
     == "line 6: column 1: 4294967295 decodes to over 4,000,000 mm"
 }
 
-test "a cut file is refused at its last line, unless it ends with a whole hour" {
+test "a cut older file is refused at its last line, unless it ends with a whole hour" {
   cut = sample[..each(0..sample.size)]
   last = cut.lines().size
   if cut == "" {

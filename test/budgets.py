@@ -65,7 +65,7 @@ def read_packed(bits, rows, columns, numbers, totals):
     """Returns the decoded grids of each field."""
     with open("packed") as file:
         lines = iter(file.read().split("\n"))
-    for line in f"bits {bits}", f"rows {rows}", f"columns {columns}":
+    for line in f"bits {bits}", f"rows {rows}", f"columns {columns}", f"hours {len(numbers)}":
         assert next(lines) == line
     decoded = [[], [], []]
     for number, total in zip(numbers, totals):

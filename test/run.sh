@@ -41,7 +41,7 @@ cat packed | expect_exit 0 "$PROGRAM" amounts /dev/stdin
 expect_text out '0.75 3'
 
 printf %s "$(cat packed)" | expect_exit 2 "$PROGRAM" amounts /dev/stdin
-expect_text err 'line 11: it has no newline'
+expect_text err 'line 12: it has no newline'
 
 for options in '' '--rain rain --snow snow' --help; do
   expect_exit 3 sh -c '"$PROGRAM" amounts packed $1 > /dev/full' sh "$options"

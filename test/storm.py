@@ -58,7 +58,7 @@ def check_file():
     exact_before = decoded_before = [[0] * (ROWS * COLUMNS)] * 3
     step_before = 2**-20
     with open("packed") as packed, open("rain") as rain, open("snow") as snow:
-        for line in f"bits {BITS}\n", f"rows {ROWS}\n", f"columns {COLUMNS}\n":
+        for line in f"bits {BITS}\n", f"rows {ROWS}\n", f"columns {COLUMNS}\n", f"hours {HOURS}\n":
             assert next(packed) == line
         for hour in range(1, HOURS + 1):
             assert next(packed) == "\n"
