@@ -168,10 +168,12 @@ test "comments count as lines, and the last needs its newline too" {
   expect refusal(sample + each("# end", " ", "\r")).starts_with("line 26: it has no newline")
 }
 
-test "a file with a damaged byte is refused, or keeps its codes" (position: u16, new_byte: u8) {
-  var damaged = copy sample.bytes
-  damaged[Int(position) % damaged.size] = new_byte
-  file = unpacked_of(damaged) catch Invalid(_) { return }
-  expect file.hours.map(hour => (hour.rain, hour.snow))
-    == unpacked_of(sample).hours.map(hour => (hour.rain, hour.snow))
+test "a file with a damaged byte is refused, or keeps its codes" (new_byte: u8) {
+  codes = unpacked_of(sample).hours.map(hour => (hour.rain, hour.snow))
+  for position in 0..sample.size {
+    var damaged = copy sample.bytes
+    damaged[position] = new_byte
+    file = unpacked_of(damaged) catch Invalid(_) { continue }
+    expect file.hours.map(hour => (hour.rain, hour.snow)) == codes
+  }
 }
