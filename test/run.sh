@@ -34,6 +34,11 @@ ln -s rain link
 expect_exit 2 "$PROGRAM" rain snow --bits 4 --max-error 0 --out link
 expect_text err 'one of the inputs'
 
+echo yesterday > log
+expect_exit 2 sh -c '"$PROGRAM" rain snow --bits 4 --max-error 0 --out log >> log'
+expect_text err 'standard output'
+test "$(cat log)" = yesterday
+
 expect_exit 0 "$PROGRAM" amounts packed
 expect_text out '0.75 3'
 
