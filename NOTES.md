@@ -24,6 +24,7 @@
 11. With `--places N`, no printed amount has more than N decimal places.
 12. Each differs from the amount printed without `--places` by less than two units of the Nth place.
 13. A newly packed file is refused if it's cut short at any byte.
+14. A run that's refused leaves every file as it was.
 
 ## Other rules
 ### Packing

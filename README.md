@@ -32,7 +32,8 @@ the last hour's step, where independent rounding has half. With `--bits 4`, it w
     rainpack: 4 bits can't keep the error within 0.2 mm, so nothing was written. The least possible is 0.430000 mm, at row 1, column 1.
 
 It exits with 0 on success, 1 if the bits can't meet the limit, 2 for bad options or input, and 3 if
-the grids or the report couldn't be written.
+the grids or the report couldn't be written. `--out` is a bad option if it leads, by any name, to an
+input or to the file that standard output goes to, as in `--out p >> p`.
 
 A forecast of 1069 x 949 cells for 66 hours takes about 22 seconds on four cores, and 1.9 GB.
 
@@ -151,6 +152,7 @@ These are proved for any forecast that the command has read, at every budget.
   places, and works as `--max-error`.
 - If the budget isn't refused, it goes on to save the grids at `--out`, which it has checked isn't
   one of the inputs. With valid options, it only exits with 0 if they were saved.
+- It saves nothing if it finds that standard output goes to `--out`. Finding that is only tested.
 
 **The text** (src/layout.stet, and `whole_text` in src/output.stet)
 - Split into lines and words, the output has the header, and each hour's number, step and three
@@ -197,7 +199,8 @@ The proofs assume that Stet's standard library keeps its own claims.
 Reading, writing the text and reporting aren't proved to end, and their overflows and indexes are
 checked at run time.
 
-Two scripts check the built program from outside. test/budgets.py works out the steps, the rules,
+Scripts check the built program from outside. test/budgets.py works out the steps, the rules,
 every figure of the report, and the amounts and their accuracy again in exact fractions, at each
 budget from 1 to 32 bits. test/storm.py checks a larger file and its amounts in floats, and
-slow/full_size.sh does that at full size. The search is also tested against trying every rounding.
+slow/full_size.sh does that at full size. test/redirects.py pairs names for `--out` with places for
+standard output. The search is also tested against trying every rounding.

@@ -90,6 +90,16 @@ fn check_out_is_no_input(options: Options) {
   if is_input { fail bad_input("--out is one of the inputs") }
 }
 
+// Saving would replace that file, and lose both what it held and the report. A device or a pipe is
+// never replaced.
+fn is_report_file(out: Path) -> Bool {
+  claim never uses files except [io.stat, io.is_same_file]
+
+  (io.stat(out)?.kind == :file and io.is_same_file(out, "/dev/stdout")) catch e {
+    fail bad_input("{e.unquoted()}")
+  }
+}
+
 fn save(out: Path, forecast: Forecast, packing: Packing) {
   claim before io.save_with(path) { path == out }
   claim before output.write(written_forecast, written, _) {
@@ -129,6 +139,7 @@ fn run(options: Options) {
   claim before save(out, _, _) {
     io.is_same_file(out, options.rain.path()) returned false
       and io.is_same_file(out, options.snow.path()) returned false
+      and is_report_file(out) returned false
   }
 
   // It doesn't stop partway, unless something fails.
@@ -145,12 +156,16 @@ fn run(options: Options) {
   }
 
   claim if fails Failure { cause: :bad_input, .. } { save never called }
-  claim never uses files except [read_series, io.is_same_file, save]
+  claim never uses files except [read_series, io.is_same_file, is_report_file, save]
 
   limit = amounts.read_limit(options.max_error)
     else fail bad_input("--max-error: expected {amounts.expected_limit}")
 
   check_out_is_no_input(options)
+  if is_report_file(options.out.path()) {
+    fail bad_input("--out is the file that standard output goes to")
+  }
+
   forecast = read_forecast(options.rain, options.snow)
   packed = packing.pack(forecast, options.bits, limit) catch over {
     fail refusal(forecast, options, over)

@@ -25,6 +25,7 @@ NAMES = {
     "new": "new",
 }
 STREAM_NAMES = ["/dev/stdout", "/dev/fd/1"]
+TARGETS = ["p", "folder/p", "new"]
 TOP = os.getcwd()
 
 
@@ -55,7 +56,7 @@ REPORT = pack("p", subprocess.PIPE).stdout
 GRIDS = Path("p").read_text()
 assert REPORT.startswith("Packed 1 grid") and GRIDS.startswith("bits 4\n")
 
-for name, target, mode in itertools.product([*NAMES, *STREAM_NAMES], ["p", "folder/p", "new"], "wa"):
+for name, target, mode in itertools.product([*NAMES, *STREAM_NAMES], TARGETS, "wa"):
     print(f"--out {name} {'>' if mode == 'w' else '>>'} {target}")
     enter_new_folder()
     out = name.format(here=os.getcwd())
@@ -66,7 +67,9 @@ for name, target, mode in itertools.product([*NAMES, *STREAM_NAMES], ["p", "fold
         assert run.returncode == 2 and "standard output" in run.stderr, run
         assert all_files() == before
     else:
-        assert (run.returncode, run.stderr) == (0, ""), run
+        assert run.returncode == 0, run
+        # Stet warns when it replaces a file that has another name.
+        assert ("hard links" in run.stderr) if NAMES[name] == "p" else (run.stderr == ""), run
         assert Path(out).read_text() == GRIDS
         assert Path(target).read_text() == before[Path(target)] + REPORT
 
