@@ -269,6 +269,21 @@ test "amounts refuses bad options, and prints nothing" with scenarios {
   })
 }
 
+test "a repeated option isn't silently dropped" with scenarios {
+  with_tool(() => {
+    write_file("r", "hour 1\n0.3 3\n")
+    write_file("s", "hour 1\n0.5 0\n")
+    write_file("packed", packed)
+    expect run_command("r s --bits 4 --max-error 1 --out a --out b")
+      == failure(2, "--out was given twice (see --help)")
+    expect run_command("r s --bits 4 -e 0 --max-error 1 --out p")
+      == failure(2, "--max-error was given twice (see --help)")
+    expect run_command("amounts packed --places 9 --places 2")
+      == failure(2, "--places was given twice (see --help)")
+    expect ["a", "b", "p"].all(name => read_file(name) is none)
+  })
+}
+
 test "only a first argument of `amounts` means that command" with scenarios {
   with_tool(() => {
     for name in ["amounts", "help"] { write_file(name, rain) }
