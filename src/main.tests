@@ -284,6 +284,44 @@ test "a repeated option isn't silently dropped" with scenarios {
   })
 }
 
+// `forms` has each way to give the option, with a value that suits any that takes one.
+data ListedOption { name: Text, forms: List<Text> }
+
+// Reads a line of help, such as `  -b, --bits N  the bits that each integer may take`.
+fn listed_option(line: Str) -> ListedOption? {
+  if not line.starts_with("  -") { return none }
+  words = line.trim().cut_text("  ").0.words().list()
+  name = try words.first_where(word => word.starts_with("--") and word != "--help")
+  if words.last() == name { return ListedOption { name, forms: [name] } }
+
+  var forms: List<Text> = ["{name} 1", "{name}=1", "{name} 2"]
+  if words[0].strip_suffix(",") is some(letter) { forms.append(["{letter} 1", "{letter}1"]) }
+  ListedOption { name, forms }
+}
+
+test "each option that the help lists is refused if it's given twice, in any form" with scenarios {
+  with_tool(() => {
+    write_file("p", packed)
+    command = each("rain snow", "amounts p")
+    help = run_command("{command} --help")
+    options = help.stdout.lines().filter_map(line => listed_option(line))
+    expect options.size >= 3
+    for option in options {
+      others = options.filter(other => other != option).map(other => other.forms[0]).join(" ")
+      for first in option.forms {
+        for second in option.forms {
+          expect run_command("{command} {first} {others} {second}")
+            == failure(2, "{option.name} was given twice (see --help)")
+        }
+
+        expect run_command("{command} {first} {first} --help -h") == help
+      }
+    }
+
+    expect read_file("1") is none and read_file("2") is none
+  })
+}
+
 test "only a first argument of `amounts` means that command" with scenarios {
   with_tool(() => {
     for name in ["amounts", "help"] { write_file(name, rain) }
