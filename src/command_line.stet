@@ -58,7 +58,8 @@ AmountsLine is cli.Cli {
   places as "--places N"
 }
 
-// It needs every option of both commands, to tell their values from the operands.
+// It needs every option of both commands, to tell their values from the operands. Repeated options
+// are refused here too, since `cli.parse` can't do that.
 data Files {
   first: cli.File,
   second: cli.File,
@@ -68,7 +69,7 @@ data Files {
   from: Text?,
   to: Text?,
   interval: Text?,
-  running: Bool,
+  running: List<Bool>,  // `reject_repeats` lets a flag repeat, so its uses are counted
   places: Text?,
   rain: cli.File?,
   snow: cli.File?,
@@ -106,14 +107,16 @@ pub fn read_options() -> Options {
     fail e
   }
 
-  files = cli.read<Files>("rainpack")
+  files = cli.read<Files>("rainpack", reject_repeats: true)
   out = files.out else panic("PackLine requires --out")
   Options { rain: files.first, snow: files.second, bits: line.bits, max_error: line.max_error, out }
 }
 
 pub fn read_amounts_options() -> AmountsOptions {
   :amounts(line) = parse<AmountsCommand>()
-  files = cli.read<Files>("rainpack")
+  files = cli.read<Files>("rainpack", reject_repeats: true)
+  if files.running.size > 1 { fail cli.invalid("rainpack", "--running was given twice") }
+
   request = Request {
     from: line.from,
     to: line.to,
