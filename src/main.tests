@@ -322,6 +322,16 @@ test "each option that the help lists is refused if it's given twice, in any for
   })
 }
 
+test "the help says what each option takes" with scenarios {
+  with_tool(() => {
+    help = run_command("--help").stdout + run_command("amounts --help").stdout
+    for option in ["--out", "--rain", "--snow"] { expect help.contains("{option} FILE") }
+
+    // That's what cli shows for a value that has no name, and no option takes just any text.
+    expect not help.contains("TEXT")
+  })
+}
+
 test "only a first argument of `amounts` means that command" with scenarios {
   with_tool(() => {
     for name in ["amounts", "help"] { write_file(name, rain) }
