@@ -56,6 +56,8 @@ AmountsLine is cli.Cli {
   to as "--to H"
   interval as "--every N"
   places as "--places N"
+  rain as "--rain FILE"
+  snow as "--snow FILE"
 }
 
 // It needs every option of both commands, to tell their values from the operands. Repeated options
