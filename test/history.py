@@ -1,0 +1,51 @@
+#!/usr/bin/env python3
+"""Packs long histories of one location with $PROGRAM, and checks that the time it takes grows about
+in proportion to the hours. Depths are in millionths of a millimetre, as pairs of rain and snow.
+"""
+import hashlib
+import os
+import random
+import resource
+import subprocess
+from itertools import accumulate
+from pathlib import Path
+
+MM = 10**6
+YEAR = 8760
+
+
+def processor_time():
+    """Unlike the clock, this leaves out the other scripts that run meanwhile."""
+    usage = resource.getrusage(resource.RUSAGE_CHILDREN)
+    return usage.ru_utime + usage.ru_stime
+
+
+def pack(start, falls):
+    """Returns the seconds that each hour took, and a digest of the file and the report."""
+    for name, first, part in zip(["rain", "snow"], start, zip(*falls)):
+        totals = enumerate(accumulate(part), 1)
+        Path(name).write_text("".join(f"hour {at}\n{first + total}e-6\n" for at, total in totals))
+    command = [os.environ["PROGRAM"], "rain", "snow", "-b", "32", "-e", "1", "-o", "packed"]
+    before = processor_time()
+    report = subprocess.run(command, stdout=subprocess.PIPE, check=True).stdout
+    seconds = processor_time() - before
+    return seconds / len(falls), hashlib.sha256(Path("packed").read_bytes() + report).hexdigest()
+
+
+def check_growth(name, start, falls):
+    """Compares a history with its first 32nd, and returns the digest of the whole."""
+    short, _ = pack(start, falls[: len(falls) // 32])
+    long, digest = pack(start, falls)
+    print(f"{name}: {long * len(falls):.1f} s, and {long / short:.1f} times as long for each hour")
+    assert long < 5 * short
+    return digest[:16]
+
+
+# Tuning the search must leave the integers and the reports as they are, and so these digests.
+RAIN, SNOW = (MM, 0), (0, MM)
+START = (300_000, 700_000)
+assert check_growth("in turn", START, [SNOW, RAIN] * (5 * YEAR)) == "4415b217585462e9"
+
+rng = random.Random(1)
+showers = [RAIN if rng.random() < 0.5 else SNOW for _ in range(10 * YEAR)]
+assert check_growth("at random", START, showers) == "0d530f600aea27e3"
