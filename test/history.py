@@ -49,3 +49,18 @@ assert check_growth("in turn", START, [SNOW, RAIN] * (5 * YEAR)) == "4415b217585
 rng = random.Random(1)
 showers = [RAIN if rng.random() < 0.5 else SNOW for _ in range(10 * YEAR)]
 assert check_growth("at random", START, showers) == "0d530f600aea27e3"
+
+
+def draw_falls(rng, hours):
+    """A gauge's readings: a few kinds of hour, in spells, in an order that may repeat."""
+    reading = rng.choice([100_000, 250_000, 500_000, MM, 2 * MM])
+    extras = [(0, 0), (2 * reading, 0), (0, 3 * reading), (reading, reading)]
+    kinds = [(reading, 0), (0, reading), *rng.sample(extras, rng.randrange(3))]
+    spell, period = rng.choice([1, 1, 3, 12]), rng.choice([7, 24, hours])
+    order = rng.choices(kinds, k=period)
+    return [order[hour // spell % period] for hour in range(hours)]
+
+
+for seed in range(12):
+    rng = random.Random(seed)
+    check_growth(f"seed {seed}", (rng.randrange(MM), rng.randrange(MM)), draw_falls(rng, 3 * YEAR))
