@@ -36,7 +36,8 @@ the grids or the report couldn't be written. `--out` is a bad option if it leads
 input or to the file that standard output goes to, as in `--out p >> p`. In both commands, so is an
 option that's given twice, in either spelling and even with the same value.
 
-A forecast of 1069 x 949 cells for 66 hours takes about 22 seconds on four cores, and 1.9 GB.
+A forecast of 1069 x 949 cells for 66 hours takes about 22 seconds on four cores, and 1.9 GB. The
+time grows about in proportion to the hours, and ten years at one location take 1 to 15 seconds.
 
 ## The files
 
@@ -193,6 +194,7 @@ The proofs assume that Stet's standard library keeps its own claims.
   depends on this.
 - That `amounts` prints every period, in order, under the right heading, and applies `--places` to
   each.
+- That packing's time grows about in proportion to the hours.
 - Leaving off trailing zeros.
 - That decoding is exact in 64-bit floats.
 - The figures in packing's report and in the accuracy lines, and the wording of messages.
@@ -204,4 +206,5 @@ Scripts check the built program from outside. test/budgets.py works out the step
 every figure of the report, and the amounts and their accuracy again in exact fractions, at each
 budget from 1 to 32 bits. test/storm.py checks a larger file and its amounts in floats, and
 slow/full_size.sh does that at full size. test/redirects.py pairs names for `--out` with places for
-standard output. The search is also tested against trying every rounding.
+standard output, and test/history.py times long histories. The search is also tested against trying
+every rounding.

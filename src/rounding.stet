@@ -221,6 +221,10 @@ fn Repairs.settle(self, edit up: List<Int>, edit down: List<Int>) -> Bool {
       if down[hour] > most {
         down[hour] = @scales[hour].round_down(most)
         is_settled = false
+
+        // The total may now be too small. If that waited for the next sweep, a repair that passes
+        // back and forth between rain and snow would take a sweep for every few hours.
+        up[hour] = max(up[hour], @scales[hour].round_up(@least_up(up, down, hour)))
       }
 
       if up[hour] > @highest(@rising[hour]) or down[hour] < @lowest(@falling[hour]) { return false }
