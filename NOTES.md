@@ -1,10 +1,7 @@
 # Notes
 
 ## Open questions about the spec
-- **Should `--places` give up adding up, to round each amount on its own?** The ticket asks for
-  ordinary rounding, but doesn't lift rules 9 and 10, and they can clash. At two places, 0.125 mm
-  each of rain and snow would print as 0.13 + 0.13 = 0.25, and so would two hours of 0.125 mm and
-  their span. Here the rules win: that total prints as 0.26, and the second hour as 0.12.
+None.
 
 ## Rules that must always hold
 1. Subtracting one hour from the next never gives negative rain, snow or total precipitation.
@@ -25,18 +22,21 @@
 12. Each differs from the amount printed without `--places` by less than two units of the Nth place.
 13. A newly packed file is refused if it's cut short at any byte.
 14. A run that's refused leaves every file as it was.
+15. Each location gets the least worst error that it can have on rule 7's steps.
 
 ## Other rules
+### Options
+- A flag can't be repeated either, so `--running --running` is refused. `--help` still prints the
+  help, whatever is repeated. If a command has another bad option too, that may be the one named.
+
 ### Packing
 - A refusal's "least possible" is the least on rule 7's steps. Other steps can do much better: with
   8 bits, 7.9 mm that then stays dry is 3.9 mm off if 604 mm falls elsewhere in the next hour.
 - There's one error limit, on the running totals of rain, snow and total alike. So an amount between
   two hours can be off by twice the limit, and an early hour can be as far off as the last.
 - An hour is dry for rain and snow separately: one with rain and no snow decodes to no snow.
-- An input needn't end with a newline. So one that's cut inside its very last number, as from 6.03
-  to 6, is packed without warning unless that makes the total decrease.
-- Each location gets the least worst error that it can have, so the limit only decides whether the
-  grids are written, and never changes them. The mean error is kept low, but may not be the least.
+- By rule 15, the limit only decides whether the grids are written, and never changes them. The mean
+  error is kept low, but may not be the least.
 - The budget is 1 to 32 bits for each integer. The finest step is 2^-20 mm.
 - The error limit is 0 to 2,000,000 mm, with at most six decimal places. An error equal to it is
   allowed. Errors are shown rounded up, so the least error in a refusal works as a limit.
@@ -45,7 +45,7 @@
   places, or the two files differ in their hours or shape.
 - Light rain may decode to none, since only dry hours are protected.
 - An existing output file is replaced whole, or left as it was. It can't be one of the inputs,
-  a pipe or standard output.
+  a pipe or standard output. `--out p > p` is refused, but the shell has emptied p by then.
 - A run that's killed while saving may leave a hidden file beside the output, which the next save
   removes.
 - The report is printed after the grids are saved, so they stay if it can't be printed.

@@ -44,6 +44,8 @@ time grows about in proportion to the hours, and ten years at one location take 
 Each input has a line `hour N` for each forecast hour, and below it a line of running totals for
 each row, as in [example/rain.txt](example/rain.txt). Totals are millimetres of water, from 0 to
 1,000,000, with at most six decimal places. Blank lines and lines that begin with `#` are skipped.
+An input needn't end with a newline, so **a cut inside its last number may not be noticed,** as when
+`6.03` becomes `6`.
 
 The output has the lines `bits`, `rows`, `columns` and `hours`, which says how many hours it holds.
 Then it has three grids for each hour:
@@ -88,6 +90,8 @@ That prints what fell between hours, in millimetres, as exact decimals. For the 
   the last hour. `--from 0` is the start too, if the file has no hour 0.
 - A period ends at each hour of the file. With `--every N`, they end each N hours after `--from`,
   and at `--to`. If the file lacks one of those hours, it's refused, and never interpolated.
+- What hour 0 holds counts in the first period of `--every`, unless `--from 0` is given. With 50 mm
+  at hour 0 and 51 mm at hour 6, `--every 6` prints 51, and `--from 0 --every 6` prints 1.
 - With `--running`, every period begins at `--from`, which gives running totals.
 - With `--places N`, from 0 to 6, amounts have at most N decimal places, and no trailing zeros. At
   two places, a running total of `4.72998046875` prints as `4.73`, and `9.99609375` as `10`.
@@ -97,7 +101,7 @@ half going up, and takes every amount from those. So rain plus snow equals total
 their span, and a dry period gives 0. In return, an amount isn't always the nearest one. At two
 places, two hours of 0.125 mm print as `0.13` and `0.12`, and 0.125 mm each of rain and snow has a
 total of `0.26`. Rain and snow move by less than one unit of the last place, and their total by less
-than two.
+than two. So **where two cells' amounts are close, the drier can print as the wetter.**
 
 Packing's limit and report cover only running totals. An amount can be off by twice the limit, and
 light rain can decode to none. To measure that for the chosen periods, give the original inputs by
@@ -123,6 +127,8 @@ in the inputs. The file is refused at its first wrong line, or its last if it en
 So a file that's cut short at any byte is refused. Older files, which have no `hours` line, are read
 too, but **an older file that's cut just after a whole hour reads as a shorter forecast.** To catch
 that, give the last hour that you expect as `--to`.
+
+**There's no checksum,** so a change to a packed file that keeps every rule above isn't noticed.
 
 It exits with 0 on success, 2 for bad options or a refusal, and 3 if it couldn't print.
 
@@ -180,12 +186,14 @@ src/listing.stet and src/main_amounts.stet)
 - A period's text has the three grids, and each word is the exact decimal of its cell's amount.
 - No amounts are printed until the file has been accepted, or if anything is refused. No file is
   written.
+- If a number of hours was read from the header, the file is only accepted with just that many
+  (`read` in src/unpacking.stet). Reading that line, and so refusing every cut, is only tested.
 - Packing never chooses a step above 2^21, or an integer that decodes to over 4,000,000 mm.
 
 The proofs assume that Stet's standard library keeps its own claims.
 
 **Only tested**
-- Parsing the options.
+- Parsing the options, and refusing one that's repeated.
 - Reading the inputs: accepting every valid file, putting its numbers in the right cells, and
   refusing a bad number, a total that decreases, or hours or shapes that don't match.
 - Getting the text onto the disk, and that a crash leaves no partial file at `--out`.
