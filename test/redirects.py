@@ -28,6 +28,12 @@ STREAM_NAMES = ["/dev/stdout", "/dev/fd/1"]
 TARGETS = ["p", "folder/p", "new"]
 TOP = os.getcwd()
 
+# Stet prints this in a development build, which scripts get unless `stet test` has --thorough.
+HARD_LINK_NOTICE = (
+    "A saved file had other names (hard links), which still have the old contents. "
+    "(said once an hour)\n"
+)
+
 
 def enter_new_folder():
     os.chdir(tempfile.mkdtemp(dir=TOP))
@@ -67,9 +73,8 @@ for name, target, mode in itertools.product([*NAMES, *STREAM_NAMES], TARGETS, "w
         assert run.returncode == 2 and "standard output" in run.stderr, run
         assert all_files() == before
     else:
-        assert run.returncode == 0, run
-        # Stet warns when it replaces a file that has another name.
-        assert ("hard links" in run.stderr) if NAMES[name] == "p" else (run.stderr == ""), run
+        stderr = run.stderr.removeprefix(HARD_LINK_NOTICE) if NAMES[name] == "p" else run.stderr
+        assert (run.returncode, stderr) == (0, ""), run
         assert Path(out).read_text() == GRIDS
         assert Path(target).read_text() == before[Path(target)] + REPORT
 
