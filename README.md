@@ -33,8 +33,8 @@ the last hour's step, where independent rounding has half. With `--bits 4`, it w
 
 It exits with 0 on success, 1 if the bits can't meet the limit, 2 for bad options or input, and 3 if
 the grids or the report couldn't be written. `--out` is a bad option if it leads, by any name, to an
-input or to the file that standard output goes to, as in `--out p >> p`. In both commands, so is an
-option that's given twice, in either spelling and even with the same value.
+input or to the file that standard output goes to, as in `--out p >> p`. In both commands, so is
+an option that's given twice, in either spelling and even with the same value.
 
 A forecast of 1069 x 949 cells for 66 hours takes about 22 seconds on four cores, and 1.9 GB. The
 time grows about in proportion to the hours, and ten years at one location take 1 to 15 seconds.
