@@ -1,15 +1,16 @@
 import system { FakeDisk }
 import ./helpers { unpacked_of }
+import ./texts { Layout, hour, packed_text }
 
 with Fs, Disk, FileInfo, FileControl = FakeDisk.new()
 
 test "each period has a heading and three grids, which keep their rows" {
-  file = unpacked_of(
-    "bits 5\nrows 2\ncolumns 3\n"
-      + "hour 6 step 0.25\nrain\n0 1 2\n3 4 5\nsnow\n8 0 0\n0 0 1\ntotal\n8 1 2\n3 4 6\n"
-      + "hour 12 step 1\nrain\n0 1 2\n1 1 20\nsnow\n2 0 0\n10 0 1\ntotal\n2 1 2\n11 1 21\n"
-  )
+  hours = [
+    hour(6, step: "0.25", rain: "0 1 2 / 3 4 5", snow: "8 0 0 / 0 0 1", total: "8 1 2 / 3 4 6"),
+    hour(12, step: "1", rain: "0 1 2 / 1 1 20", snow: "2 0 0 / 10 0 1", total: "2 1 2 / 11 1 21"),
+  ]
 
+  file = unpacked_of(packed_text(bits: 5, hours, each(Layout.all)))
   var text = List<u8>()
   write(
     file,
