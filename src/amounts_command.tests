@@ -48,6 +48,22 @@ test "--every ends with a shorter period, and refuses a missing hour" with scena
   })
 }
 
+test "what hour 0 holds counts in the first period of --every" with scenarios {
+  hours = [
+    hour(0, step: "1", rain: "50", snow: "0", total: "50"),
+    hour(3, step: "1", rain: "50", snow: "0", total: "50"),
+    hour(6, step: "1", rain: "51", snow: "0", total: "51"),
+    hour(12, step: "1", rain: "51", snow: "2", total: "53"),
+  ]
+
+  with_packed(bits: 6, hours, () => {
+    expect run_command("amounts p --every 6") == listed([
+      period("from start to hour 6", rain: "51", snow: "0", total: "51"),
+      period("from hour 6 to hour 12", rain: "0", snow: "2", total: "2"),
+    ])
+  })
+}
+
 test "--running gives running totals, with every digit" with scenarios {
   hours = [
     hour(0, step: "0.00000095367431640625", rain: "1 0", snow: "0 0", total: "1 0"),

@@ -38,14 +38,65 @@ test "the least error works as a limit, even if it's more than any input" with s
 }
 
 test "a limit that 2 bits meet isn't refused with 3" with scenarios {
+  report = """
+    Packed 2 grids of 1 x 2 in 2 bits. Errors are in mm.
+
+    field  rounding     worst error  mean error  negative hours  dry hours changed
+    rain   together        1.000000    0.500000               0                  0
+    rain   independent     1.000000    0.500000               0                  0
+    snow   together        0.000000    0.000000               0                  0
+    snow   independent     0.000000    0.000000               0                  0
+    total  together        1.000000    0.500000               0                  0
+    total  independent     1.000000    0.500000               0                  0
+
+    Cells where rain + snow isn't the total: 0 together, 0 independent.
+
+    """
+
   with_tool(() => {
     // With 3 bits the first hour's largest code is 7 mm, so its rain can't be rounded up to 8.
     write_file("rain", "hour 1\n7 0\nhour 2\n7 24\n")
     write_file("snow", "hour 1\n0 0\nhour 2\n0 0\n")
     expect run_command("rain snow -b 2 -e 1 -o two").exit_code == 0
-    expect run_command("rain snow -b 3 -e 1 -o three").exit_code == 0
+    expect run_command("rain snow -b 3 -e 1 -o three") == CommandResult { stdout: report }
     expect read_file("three") == read_file("two")
-    expect run_command("rain snow -b 3 -e 0.5 -o three").stderr.contains("possible is 1.000000 mm")
+
+    refused = run_command("rain snow -b 3 -e {each("0.5", "0.999999")} -o p")
+    expect refused is CommandResult { exit_code: 1, stdout: "", .. }
+    expect refused.stderr.contains("possible is 1.000000 mm")
+    expect run_command("amounts p") == failure(2, "p: no such file or folder")
+  })
+}
+
+test "inputs may have comments, CR LF, skipped hours and no last newline" with scenarios {
+  report = """
+    Packed 2 grids of 1 x 3 in 3 bits. Errors are in mm.
+
+    field  rounding     worst error  mean error  negative hours  dry hours changed
+    rain   together        0.500000    0.083334               0                  0
+    rain   independent     0.000000    0.000000               0                  0
+    snow   together        0.750000    0.250000               0                  0
+    snow   independent     0.750000    0.125000               1                  1
+    total  together        0.750000    0.333334               0                  0
+    total  independent     0.750000    0.208334               1                  1
+
+    Cells where rain + snow isn't the total: 0 together, 1 independent.
+
+    """
+
+  with_tool(() => {
+    write_file("rain", "# rain\r\nhour 1\r\n0 0 0\r\n\r\nhour 3\r\n0 2 0.5\r\n")
+    write_file("snow", "hour 1\n0.75 0 0\n# a dry spell in column 1\nhour 3\n0.75 12 0")
+    expect run_command("rain snow -b 3 -e 0.75 -o out") == CommandResult { stdout: report }
+  })
+}
+
+test "a total that decreases by a millionth is refused, however loose the limit" with scenarios {
+  with_tool(() => {
+    write_file("rain", "hour 1\n0 1\nhour 2\n0 1\n")
+    write_file("snow", "hour 1\n0 2\nhour 2\n0 1.999999\n")
+    expect run_command("rain snow -b 8 -e 1 -o out")
+      == failure(2, "snow: line 4: column 2: the running total is less than in hour 1")
   })
 }
 
