@@ -168,7 +168,7 @@ These are proved for any forecast that the command has read, at every budget.
 - Each word reads back as the integer for its row and column, and the total's is the rain's plus the
   snow's.
 
-**The input** (src/amounts.stet, src/grids.stet and src/forecast.stet)
+**The input** (src/depths.stet, src/grids.stet and src/forecast.stet)
 - A number that's in range, with at most six places, is converted exactly.
 - In the forecast that gets packed, the hours increase, every grid has the same number of cells and
   no total decreases. The rain comes from the first file and the snow from the second.

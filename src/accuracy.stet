@@ -1,6 +1,6 @@
 // Measures the amounts of some periods, as they'd be printed, against the exact ones.
 import parallel
-import ./amounts { Places, units_per_mm }
+import ./depths { Places, units_per_mm }
 import ./forecast { Field, Forecast }
 import ./grids { Invalid }
 import ./periods { Period }
@@ -57,6 +57,6 @@ fn Score.add(edit self, exact: Int, printed: Int) {
 }
 
 fn Score.line(self, field: Field) -> Text {
-  "{field.name}: worst error {amounts.show(@worst_error)} mm, "
+  "{field.name}: worst error {depths.show(@worst_error)} mm, "
     + "wet {@wet.with_commas()}, lost {@lost.with_commas()}\n"
 }

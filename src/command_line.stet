@@ -4,7 +4,7 @@
 // comes from one type. That's `Files`. Each command also has a type of its own, with text in place
 // of files, which gives its help, its errors and its other values.
 import cli
-import ./amounts { Places }
+import ./depths { Places }
 import ./periods { HourNumber, Interval, Request }
 import ./scales { Bits }
 

@@ -2,7 +2,7 @@
 // hour, and every cell goes to its nearest step.
 import parallel
 import unicode
-import ./amounts
+import ./depths
 import ./forecast { Field, Forecast }
 import ./packing { Packing }
 import ./scales { Bits, Scale }
@@ -41,14 +41,14 @@ pub fn report(forecast: Forecast, packing: Packing) -> Text {
 
 fn Score.columns(self, cells: Int) -> List<Text> {
   [
-    amounts.show(@worst_error),
-    amounts.show(@mean_error(cells)),
+    depths.show(@worst_error),
+    depths.show(@mean_error(cells)),
     @negative_hours.with_commas(),
     @changed_dry_hours.with_commas(),
   ]
 }
 
-// It rounds up, as `amounts.show` does, so that the error isn't understated.
+// It rounds up, as `depths.show` does, so that the error isn't understated.
 fn Score.mean_error(self, cells: Int) -> Int {
   require cells > 0 and @error_sum >= 0
   claim (result - 1) * cells < @error_sum <= result * cells

@@ -1,4 +1,4 @@
-import ./amounts { max_amount, units_per_mm }
+import ./depths { max_depth, units_per_mm }
 import ./helpers { Weather, forecast_from, forecast_of }
 
 test "independent rounding melts snow that has stopped falling" {
@@ -22,13 +22,13 @@ test "independent rounding can make parts that don't add up" {
 test "a mean error of under one unit isn't shown as none" {
   dry = " 0".repeat(999)
   forecast = forecast_of("hour 1\n0.000001{dry}", "hour 1\n0{dry}")
-  lines = report(forecast, packing.pack(forecast, 8, max_amount)).lines().map(line => "{line}")
+  lines = report(forecast, packing.pack(forecast, 8, max_depth)).lines().map(line => "{line}")
   expect lines[3].words().list() == ["rain", "together", "0.000001", "0.000001", "0", "0"]
 }
 
 test "a packing has none of those faults" (weather: List<Weather>, bits: Bits) {
   forecast = forecast_from(weather)
-  packed = packing.pack(forecast, bits, max_amount)
+  packed = packing.pack(forecast, bits, max_depth)
   together = tally(forecast, (field, location, hour) => packed.decoded(field, location, hour))
   expect together.wrong_sums == 0
   expect together.scores.all(score => score.negative_hours == 0 and score.changed_dry_hours == 0)

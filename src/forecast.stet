@@ -1,5 +1,5 @@
 // A forecast's exact running totals of rain and snow.
-import ./amounts { Amount }
+import ./depths { Depth }
 import ./grids { Invalid, Series }
 import ./rounding { History }
 import ./scales { Total }
@@ -7,7 +7,7 @@ import ./scales { Total }
 pub type Field = rain | snow | total
 
 // The lists have an item for each location, a row after another.
-pub data Hour { number: Int, rain: List<Amount>, snow: List<Amount> }
+pub data Hour { number: Int, rain: List<Depth>, snow: List<Depth> }
 
 pub type Forecast {
   pub readonly columns: Size,

@@ -1,7 +1,7 @@
-import ./amounts { units_per_mm }
+import ./depths { units_per_mm }
 import ./helpers { forecast_of }
 
-fn in_mm(depths: [Int]) -> List<Int> { depths.map(depth => depth / units_per_mm) }
+fn in_mm(totals: [Int]) -> List<Int> { totals.map(total => total / units_per_mm) }
 
 test "a location's history has its cell from each hour" {
   forecast = forecast_of("hour 1\n1 2\nhour 2\n3 9", "hour 1\n0 5\nhour 2\n8 6")

@@ -1,9 +1,9 @@
 // Reads a file of running totals. It has a line such as `hour 6` for each forecast hour, and below
 // that a line of depths for each row of the grid.
-import ./amounts { Amount }
+import ./depths { Depth }
 
 // One hour's running totals, a row after another.
-pub data Grid { hour: Int, depths: List<Amount> }
+pub data Grid { hour: Int, depths: List<Depth> }
 
 // There's at least one grid. All have the same shape, the hours increase, and no total decreases.
 pub type Series { pub readonly columns: Size, pub readonly grids: List<Grid> }
@@ -23,9 +23,9 @@ pub spec fn are_running_totals(grids: [Grid]) -> Bool {
   }
 }
 
-// Whether each of the depths, which may be only the first rows, is at least what it was before.
-pub spec fn is_no_less(depths: [Int], before: [Int]) -> Bool {
-  depths.size <= before.size and every cell in 0..depths.size { depths[cell] >= before[cell] }
+// Whether each of the totals, which may be only the first rows, is at least what it was before.
+pub spec fn is_no_less(totals: [Int], before: [Int]) -> Bool {
+  totals.size <= before.size and every cell in 0..totals.size { totals[cell] >= before[cell] }
 }
 
 pub fn Series.into_grids(take self) -> List<Grid> { take @grids }
@@ -67,14 +67,14 @@ fn Reader.invalid(self, reason: Str) -> Invalid {
 
 fn Reader.start_hour(edit self, number: Str) {
   hour = number.parse_digits(10) else fail @invalid("expected a whole number after `hour`")
-  var depths = List<Amount>()
+  var totals = List<Depth>()
   if @grids.last() is some(before) {
     @check_last_grid()
     if hour <= before.hour { fail @invalid("hour {hour} can't follow hour {before.hour}") }
-    depths.reserve(before.depths.size)
+    totals.reserve(before.depths.size)
   }
 
-  @grids.push(Grid { hour, depths })
+  @grids.push(Grid { hour, depths: totals })
 }
 
 fn Reader.add_row(edit self, line: Str) {
@@ -93,12 +93,12 @@ fn Reader.add_row(edit self, line: Str) {
   @grids[last].depths.extend(row)
 }
 
-fn Reader.read_row(self, line: Str) -> List<Amount> {
-  var row = List<Amount>()
+fn Reader.read_row(self, line: Str) -> List<Depth> {
+  var row = List<Depth>()
   row.reserve(@columns)
   for word in line.words() {
     depth =
-      amounts.read(word) else fail @invalid("column {row.size + 1}: expected {amounts.expected}")
+      depths.read(word) else fail @invalid("column {row.size + 1}: expected {depths.expected}")
     row.push(depth)
   }
 
@@ -106,7 +106,7 @@ fn Reader.read_row(self, line: Str) -> List<Amount> {
 }
 
 // Checks the next row of `grid` against the hour before.
-fn Reader.check_row_against(self, before: Grid, grid: Grid, row: [Amount]) {
+fn Reader.check_row_against(self, before: Grid, grid: Grid, row: [Depth]) {
   start = grid.depths.size
   if start + row.size > before.depths.size {
     fail @invalid("hour {grid.hour} has more rows than hour {before.hour}")

@@ -1,4 +1,4 @@
-import ./amounts { units_per_mm }
+import ./depths { units_per_mm }
 import ./helpers { series_of }
 
 test "grids are read a row after another, without comments and blank lines" {
@@ -27,7 +27,7 @@ expect refusal("hour 1\n1\nhour 2\n1 2") == "line 4: it has 2 columns, but the f
 expect refusal("hour 1\n1\nhour 2\n1\n2") == "line 5: hour 2 has more rows than hour 1"
 expect refusal("hour 1\n1\n2\nhour 2\n1") == "hour 2 has fewer rows than hour 1"
 expect refusal("hour 1\n1\n2\nhour 2\n1\nhour 3\n1\n2") == "hour 2 has fewer rows than hour 1"
-expect refusal("hour 1\n1 -2") == "line 2: column 2: expected {amounts.expected}"
+expect refusal("hour 1\n1 -2") == "line 2: column 2: expected {depths.expected}"
 
 expect refusal("hour 1\n1 2\n3 4\nhour 2\n1 2\n3 3.999999")
   == "line 6: column 2: the running total is less than in hour 1"

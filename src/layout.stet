@@ -1,5 +1,5 @@
 // How a user reads the output file: by splitting it into lines and words. Only claims use these.
-import ./amounts
+import ./depths
 import ./forecast { Field, Forecast }
 import ./packing { Packing }
 import ./promises
@@ -35,7 +35,7 @@ pub spec fn is_hour(lines: [[u8]], forecast: Forecast, packing: Packing, hour: I
     and lines.size == lines_per_hour(forecast)
     and lines[0] == ""
     and lines[1].strip_prefix("hour {forecast.hours[hour].number} step ") is some(step)
-    and amounts.is_decimal_for(step, packing.scales[hour].step)
+    and depths.is_decimal_for(step, packing.scales[hour].step)
     and is_grid(lines[2..2 + size], forecast, packing, hour, :rain)
     and is_grid(lines[2 + size..2 + 2 * size], forecast, packing, hour, :snow)
     and is_grid(lines[2 + 2 * size..], forecast, packing, hour, :total)

@@ -1,6 +1,6 @@
 // The text that lists each period's amounts.
 import parallel
-import ./amounts { Places }
+import ./depths { Places }
 import ./forecast { Field }
 import ./layout { is_whole_lines, lines_of }
 import ./output { add_line }
@@ -58,7 +58,7 @@ fn row_text(file: Unpacked, period: Period, places: Places?, field: Field, row: 
     }
 
     if column > 0 { text.push(' ') }
-    text.add(amounts.show_exact(period.amount(file, field, row * file.columns + column, places)))
+    text.add(depths.show_exact(period.amount(file, field, row * file.columns + column, places)))
   }
 
   text
@@ -100,7 +100,7 @@ spec fn is_row(
   words = line.parts(' ')
   words.size == count and every column in 0..count {
     amount = printed(file, period, field, row * file.columns + column, places)
-    amounts.is_decimal_for(words[column], amount)
-      and if places is some(most) { amounts.places_in(words[column]) <= most }
+    depths.is_decimal_for(words[column], amount)
+      and if places is some(most) { depths.places_in(words[column]) <= most }
   }
 }

@@ -7,9 +7,9 @@ import cli
 import io
 import system
 import ./accuracy
-import ./amounts
 import ./command_line { AmountsOptions, Options, read_amounts_options, read_options }
 import ./comparison
+import ./depths
 import ./forecast { Forecast }
 import ./grids
 import ./listing
@@ -68,7 +68,7 @@ fn refusal(forecast: Forecast, options: Options, over: OverLimit) -> Failure {
   row = over.location / forecast.columns + 1
   column = over.location % forecast.columns + 1
   message = "{options.bits.with_noun("bit")} can't keep the error within {options.max_error} mm, "
-    + "so nothing was written. The least possible is {amounts.show(over.least_error)} mm, "
+    + "so nothing was written. The least possible is {depths.show(over.least_error)} mm, "
     + "at row {row}, column {column}."
   Failure { cause: :over_limit, message }
 }
@@ -77,7 +77,7 @@ fn refusal(forecast: Forecast, options: Options, over: OverLimit) -> Failure {
 spec fn names_least_error(message: [u8], forecast: Forecast, over: OverLimit) -> Bool {
   opaque
   (row, column) = (over.location / forecast.columns + 1, over.location % forecast.columns + 1)
-  message.ends_with("{amounts.show(over.least_error)} mm, at row {row}, column {column}.")
+  message.ends_with("{depths.show(over.least_error)} mm, at row {row}, column {column}.")
 }
 
 fn check_out_is_no_input(options: Options) {
@@ -121,7 +121,7 @@ fn run(options: Options) {
   claim before save(_, saved_forecast, saved) {
     saved.bits <= options.bits
       and promises.are_finest_nested(saved_forecast, saved.bits, saved.scales)
-      and amounts.read_limit(options.max_error) is some(max_error)
+      and depths.read_limit(options.max_error) is some(max_error)
       and promises.are_kept(saved_forecast, saved, max_error)
   }
 
@@ -129,7 +129,7 @@ fn run(options: Options) {
   claim before packing.pack(forecast, bits, limit) {
     read_forecast(options.rain, options.snow) returned forecast
       and bits == options.bits
-      and amounts.read_limit(options.max_error) == limit
+      and depths.read_limit(options.max_error) == limit
   }
 
   claim before save(out, forecast, packed) {
@@ -158,8 +158,8 @@ fn run(options: Options) {
   claim if fails Failure { cause: :bad_input, .. } { save never called }
   claim never uses files except [read_series, io.is_same_file, is_report_file, save]
 
-  limit = amounts.read_limit(options.max_error)
-    else fail bad_input("--max-error: expected {amounts.expected_limit}")
+  limit = depths.read_limit(options.max_error)
+    else fail bad_input("--max-error: expected {depths.expected_limit}")
 
   check_out_is_no_input(options)
   if is_report_file(options.out.path()) {

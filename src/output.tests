@@ -1,9 +1,9 @@
+import ./depths
 import ./helpers { forecast_of }
-import ./amounts
 
 test "a grid that isn't square keeps its rows, and a total's code can take all 32 bits" {
   forecast = forecast_of("hour 6\n0 1 2\n3 4 2048", "hour 6\n0 0 1\n0 0 2047.999999")
-  expect whole_text(forecast, packing.pack(forecast, 32, amounts.max_amount)).utf8() == """
+  expect whole_text(forecast, packing.pack(forecast, 32, depths.max_depth)).utf8() == """
     bits 32
     rows 2
     columns 3

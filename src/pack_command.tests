@@ -2,7 +2,7 @@ import server/scenarios {
   CommandResult, check_all_or_nothing, check_concurrent, read_file, run_command, start_command,
   write_file,
 }
-import ./amounts
+import ./depths
 import ./main { failure, sample_packed, sample_rain, sample_report, sample_snow, with_tool }
 
 test "it writes the integer grids, and compares their errors" with scenarios {
@@ -110,7 +110,7 @@ test "bad options and input write nothing" with scenarios {
       == failure(2, "the rain and the snow aren't for the same hours")
     expect run_command("x snow -b 3 -e 1 -o out") == failure(2, "x: no such file or folder")
     expect run_command("rain snow -b 3 -e -1 -o out")
-      == failure(2, "--max-error: expected {amounts.expected_limit}")
+      == failure(2, "--max-error: expected {depths.expected_limit}")
     expect run_command("rain snow -b 3 -e 1 -o -x").stderr.contains("write ./NAME")
     for options in ["-b 0 -e 1", "-b 33 -e 1", "-b 3", "-e 1"] {
       expect run_command("rain snow {options} -o out").exit_code == 2

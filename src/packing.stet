@@ -2,7 +2,7 @@
 part packing_proof
 
 import parallel
-import ./amounts { Limit }
+import ./depths { Limit }
 import ./forecast { Field, Forecast }
 import ./promises
 import ./rounding { History }
@@ -56,7 +56,7 @@ pub fn pack(forecast: Forecast, budget: Bits, limit: Limit) -> Packing {
   // The error that it names can be reached, and can't be beaten.
   claim if fails OverLimit { least_error, location } {
     0 <= location < forecast.locations
-      and limit < least_error <= 2 * amounts.max_amount
+      and limit < least_error <= 2 * depths.max_depth
       and any bits: Bits {
         promises.are_best_bits(forecast, budget, bits, least_error)
           and promises.can_be_kept(forecast, bits, least_error)
@@ -169,7 +169,7 @@ fn least_error_at(forecast: Forecast, bits: Bits, location: Int) -> Int {
 fn scales_for(forecast: Forecast, bits: Bits) -> List<Scale> {
   claim promises.are_finest_nested(forecast, bits, result)
   claim every scale in result { scale.top == ((1 << bits) - 1) * scale.step }
-  claim every scale in result { scale.top <= 4 * amounts.max_amount }
+  claim every scale in result { scale.top <= 4 * depths.max_depth }
   claim never panics
   claim terminates
 
@@ -184,7 +184,7 @@ fn scales_for(forecast: Forecast, bits: Bits) -> List<Scale> {
 fn scale_for(forecast: Forecast, bits: Bits, hour: Int) -> Scale {
   require 0 <= hour < forecast.hours.size
   claim promises.is_finest(forecast, bits, hour, result.step)
-  claim result.top == ((1 << bits) - 1) * result.step and result.top <= 4 * amounts.max_amount
+  claim result.top == ((1 << bits) - 1) * result.step and result.top <= 4 * depths.max_depth
   claim never panics
   claim terminates
 
@@ -194,14 +194,14 @@ fn scale_for(forecast: Forecast, bits: Bits, hour: Int) -> Scale {
 fn track(forecast: Forecast, scales: [Scale], location: Int) -> Track {
   require 0 <= location < forecast.locations and scales.size == forecast.hours.size
   proved require every hour in 0..scales.size {
-    0 <= scales[hour].top <= 4 * amounts.max_amount
+    0 <= scales[hour].top <= 4 * depths.max_depth
       and scales[hour].top < (1 << 32) * scales[hour].step
       and (hour == 0 or scales[hour].step % scales[hour - 1].step == 0)
   }
 
   claim never panics
   claim terminates
-  claim result.cells.size == scales.size and 0 <= result.worst_error <= 2 * amounts.max_amount
+  claim result.cells.size == scales.size and 0 <= result.worst_error <= 2 * depths.max_depth
   claim is_track_of(forecast.history(location), scales, result)
   claim every other: History, tolerance: Int {
     if 0 <= tolerance < result.worst_error {

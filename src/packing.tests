@@ -1,4 +1,4 @@
-import ./amounts { max_amount, units_per_mm }
+import ./depths { max_depth, units_per_mm }
 import ./helpers { Weather, forecast_from, forecast_of }
 
 fn codes(packing: Packing, field: Field, location: Int) -> List<Int> {
@@ -17,14 +17,14 @@ test "the largest depths don't overflow in any budget" {
   forecast = forecast_of("hour 1\n0.000001\nhour 2\n1e6", "hour 1\n0\nhour 2\n1e6")
 
   // With one bit the step is 2,097,152 mm, so one part is off by more than the largest depth.
-  expect pack(forecast, 1, max_amount) fails OverLimit { least_error: 17_975_738_368_000_000, .. }
+  expect pack(forecast, 1, max_depth) fails OverLimit { least_error: 17_975_738_368_000_000, .. }
   bits = each(2..=scales.max_bits)
-  expect codes(pack(forecast, bits, max_amount), :total, 0).all(code => code < 2.pow(bits))
+  expect codes(pack(forecast, bits, max_depth), :total, 0).all(code => code < 2.pow(bits))
 }
 
 test "the decoded grids keep every rule" (weather: List<Weather>, bits: Bits) {
   forecast = forecast_from(weather)
-  packing = pack(forecast, bits, max_amount)
+  packing = pack(forecast, bits, max_depth)
   for field in Field.all {
     for location in 0..4 {
       var exact_before = 0, decoded_before = 0
@@ -47,7 +47,7 @@ test "a limit is met at the least error, and refused below it" (
   bits: Bits,
 ) {
   forecast = forecast_from(weather)
-  packing = pack(forecast, bits, max_amount)
+  packing = pack(forecast, bits, max_depth)
   least = packing.tracks.map(track => track.worst_error).max() else panic("it has locations")
   expect pack(forecast, bits, least) == packing
   if least == 0 { return }

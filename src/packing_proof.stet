@@ -4,7 +4,7 @@ part of packing
 spec fn is_attempt(forecast: Forecast, attempt: Attempt) -> Bool {
   packing = attempt.packing
   0 <= attempt.location < forecast.locations
-    and 0 <= attempt.error <= 2 * amounts.max_amount
+    and 0 <= attempt.error <= 2 * depths.max_depth
     and promises.are_finest_nested(forecast, packing.bits, packing.scales)
     and promises.are_kept(forecast, packing, attempt.error)
     and promises.is_closest_everywhere(forecast, packing)
@@ -82,7 +82,7 @@ proof fn none_is_closer(
   location: Int,
   error: Int,
 ) {
-  require 0 <= location < forecast.locations and error <= 2 * amounts.max_amount
+  require 0 <= location < forecast.locations and error <= 2 * depths.max_depth
   require promises.are_finest_nested(forecast, bits, chosen)
   require every scale in chosen { scale.top == ((1 << bits) - 1) * scale.step }
   require exact.rain.size == chosen.size and exact.snow.size == chosen.size
@@ -121,7 +121,7 @@ proof fn promises_make_a_rounding(
   limit: Int,
   location: Int,
 ) {
-  require 0 <= location < forecast.locations and limit <= 2 * amounts.max_amount
+  require 0 <= location < forecast.locations and limit <= 2 * depths.max_depth
   require promises.are_finest_nested(forecast, other.bits, chosen)
   require promises.are_finest_nested(forecast, other.bits, other.scales)
   require every scale in chosen { scale.top == ((1 << other.bits) - 1) * scale.step }

@@ -1,5 +1,5 @@
 // Splits the span that a user asks for into periods.
-import ./amounts { Places }
+import ./depths { Places }
 import ./forecast { Field }
 import ./grids { Invalid }
 import ./reading_rules
@@ -27,7 +27,7 @@ pub fn Period.amount(self, file: Unpacked, field: Field, location: Int, places: 
   spec exact = reading_rules.fallen(file, self, field, location)
   claim if places is none or exact == 0 { result == exact }
   claim if places is some(count) {
-    unit = amounts.place_value(count)
+    unit = depths.place_value(count)
     result % unit == 0 and (result - exact).abs() < if field is :total { 2 * unit } else { unit }
   }
 
@@ -41,11 +41,11 @@ pub fn Period.amount(self, file: Unpacked, field: Field, location: Int, places: 
 // rain and snow wouldn't add up to their total, nor periods to their span.
 fn running_total(file: Unpacked, mark: Mark, field: Field, location: Int, places: Places?) -> Int {
   if field is not :total {
-    return amounts.round(decoded(file.hours, mark, field, location), places)
+    return depths.round(decoded(file.hours, mark, field, location), places)
   }
 
-  amounts.round(decoded(file.hours, mark, :rain, location), places)
-    + amounts.round(decoded(file.hours, mark, :snow, location), places)
+  depths.round(decoded(file.hours, mark, :rain, location), places)
+    + depths.round(decoded(file.hours, mark, :snow, location), places)
 }
 
 // `hours` has the numbers of the file's hours.

@@ -1,5 +1,5 @@
 // What a user can rely on when a packed file is read back. Only claims use these.
-import ./amounts { Limit, Places, units_per_mm }
+import ./depths { Limit, Places, units_per_mm }
 import ./forecast { Field, Forecast }
 import ./packing { Packing }
 import ./periods { Period }
@@ -65,8 +65,8 @@ pub spec fn rounded_at(
   location: Int,
   places: Places?,
 ) -> Int {
-  rain = amounts.rounded(total_at(hours, mark, :rain, location), places)
-  snow = amounts.rounded(total_at(hours, mark, :snow, location), places)
+  rain = depths.rounded(total_at(hours, mark, :rain, location), places)
+  snow = depths.rounded(total_at(hours, mark, :snow, location), places)
   match field {
     :rain => rain
     :snow => snow
@@ -102,7 +102,7 @@ pub proof fn rounding_is_harmless(
   spec amount = printed(file, period, field, location, places)
   claim amount >= 0
   claim if fallen(file, period, field, location) == 0 { amount == 0 }
-  claim if places is some(count) { amount % amounts.place_value(count) == 0 }
+  claim if places is some(count) { amount % depths.place_value(count) == 0 }
 
   part_is_not_negative(file, period, :rain, location, places)
   part_is_not_negative(file, period, :snow, location, places)
@@ -120,7 +120,7 @@ proof fn part_is_not_negative(
   claim fallen(file, period, part, location) >= 0
   claim printed(file, period, part, location, places) >= 0
 
-  amounts.rounding_keeps_order(
+  depths.rounding_keeps_order(
     total_at(file.hours, period.from, part, location),
     total_at(file.hours, period.to, part, location),
     places,

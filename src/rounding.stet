@@ -7,7 +7,7 @@
 // that keeps every rule, or shows that there's none in that direction, and never has to backtrack.
 part rounding_rules, rounding_proof
 
-import ./amounts { max_amount }
+import ./depths { max_depth }
 import ./scales { Scale }
 
 // A location's running totals in units, with an item for each hour.
@@ -21,21 +21,21 @@ pub fn closest(exact: History, scales: [Scale]) -> History {
   claim terminates
   claim exact.rounds_to(result, scales, worst_error(exact, result))
   claim are_up_to(result.rain, largest) and are_up_to(result.snow, largest)
-  claim worst_error(exact, result) <= 2 * max_amount
+  claim worst_error(exact, result) <= 2 * max_depth
   claim every other: History, tolerance: Int {
     if 0 <= tolerance < worst_error(exact, result) { not exact.rounds_to(other, scales, tolerance) }
   }
 
   spec zeros = List.filled(scales.size, 0)
-  prove exact.rounds_to(History { rain: zeros, snow: zeros }, scales, 2 * max_amount)
-  var best = within(exact, scales, 2 * max_amount) else panic("all zeros is a rounding")
+  prove exact.rounds_to(History { rain: zeros, snow: zeros }, scales, 2 * max_depth)
+  var best = within(exact, scales, 2 * max_depth) else panic("all zeros is a rounding")
   var error = worst_error(exact, best), too_small = -1, tries = 0
   while too_small + 1 < error {
     decreases error - too_small
-    invariant tries + error - too_small <= 2 * max_amount + 1
+    invariant tries + error - too_small <= 2 * max_depth + 1
     invariant are_up_to(best.rain, largest) and are_up_to(best.snow, largest)
     invariant too_small >= -1
-      and error <= 2 * max_amount
+      and error <= 2 * max_depth
       and error == worst_error(exact, best)
       and exact.rounds_to(best, scales, error)
     invariant every other: History, allowed: Int {
@@ -86,7 +86,7 @@ pub fn worst_error(exact: History, rounded: History) -> Int {
 // ones, or none if there's no such rounding.
 pub fn within(exact: History, scales: [Scale], tolerance: Int) -> History? {
   require exact.rain.size == scales.size and exact.snow.size == scales.size
-  proved require is_in_range(exact, scales) and tolerance <= 2 * max_amount
+  proved require is_in_range(exact, scales) and tolerance <= 2 * max_depth
   claim never panics
   claim terminates
   claim if result is some(rounded) {
@@ -133,7 +133,7 @@ pub fn within(exact: History, scales: [Scale], tolerance: Int) -> History? {
 
 // Rounds one part to the nearest steps. A dry spell takes the step of its last hour, the coarsest.
 fn nearest(exact: [Int], scales: [Scale]) -> List<Int> {
-  proved require exact.size == scales.size and are_up_to(exact, max_amount) and are_nested(scales)
+  proved require exact.size == scales.size and are_up_to(exact, max_depth) and are_nested(scales)
   claim never panics
   claim terminates
   claim on_steps(scales, result) and are_up_to(result, largest)
@@ -164,12 +164,12 @@ fn Repairs.settle(self, edit up: List<Int>, edit down: List<Int>) -> Bool {
     and @aim.size == @scales.size
     and @tolerance >= 0
   proved require on_steps(@scales, up) and on_steps(@scales, down)
-  proved require are_up_to(@rising, max_amount)
-    and are_up_to(@falling, max_amount)
+  proved require are_up_to(@rising, max_depth)
+    and are_up_to(@falling, max_depth)
     and are_up_to(@aim, largest)
     and are_up_to(up, largest)
     and are_up_to(down, largest)
-    and @tolerance <= 2 * max_amount
+    and @tolerance <= 2 * max_depth
     and are_nested(@scales)
   claim never panics
   claim terminates

@@ -141,8 +141,8 @@ test "an early hour stops giving way when the later one is rounded up after all"
 test "a long history whose hours can each be improved a little takes few tries" {
   // In each hour both parts are nearest to rounding down, and their sum is a little further off.
   (hours, step) = (20_000, 1_000_000)
-  depths = List.filled_by(hours, hour => 2 * hour * step + 400_000 + hour)
-  exact = History { rain: depths, snow: depths }
+  totals = List.filled_by(hours, hour => 2 * hour * step + 400_000 + hour)
+  exact = History { rain: totals, snow: totals }
   scales = List.filled(hours, Scale { step, top: 4 * hours * step })
   expect worst_error(exact, closest(exact, scales)) == 600_000
 }

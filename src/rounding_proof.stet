@@ -1,9 +1,9 @@
 // Terms that only the proofs of the search need.
 part of rounding
 
-spec fn on_steps(scales: [Scale], depths: [Int]) -> Bool {
-  depths.size == scales.size
-    and every hour in 0..scales.size { scales[hour].is_whole_steps(depths[hour]) }
+spec fn on_steps(scales: [Scale], totals: [Int]) -> Bool {
+  totals.size == scales.size
+    and every hour in 0..scales.size { scales[hour].is_whole_steps(totals[hour]) }
 }
 
 spec fn is_below(low: [Int], high: [Int]) -> Bool {
@@ -46,15 +46,15 @@ spec fn Repairs.is_settled_at(self, up: [Int], down: [Int], hour: Int) -> Bool {
 }
 
 // No depth that the search keeps is larger, which leaves an Int room for their sums.
-const largest = 4 * max_amount
+const largest = 4 * max_depth
 
 // What the search needs so as not to overflow.
 pub spec fn is_in_range(exact: History, scales: [Scale]) -> Bool {
-  are_up_to(exact.rain, max_amount) and are_up_to(exact.snow, max_amount) and are_nested(scales)
+  are_up_to(exact.rain, max_depth) and are_up_to(exact.snow, max_depth) and are_nested(scales)
 }
 
-spec fn are_up_to(depths: [Int], most: Int) -> Bool {
-  every hour in 0..depths.size { 0 <= depths[hour] <= most }
+spec fn are_up_to(totals: [Int], most: Int) -> Bool {
+  every hour in 0..totals.size { 0 <= totals[hour] <= most }
 }
 
 spec fn are_nested(scales: [Scale]) -> Bool {

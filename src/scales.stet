@@ -3,7 +3,7 @@
 // Every step is a power of two of a millimetre. So the scales are nested: a finer one can express
 // any depth of a coarser one that's in its range. Decoded depths are also exact in floating point,
 // where a user's subtraction can't bring back an error.
-import ./amounts { max_amount, units_per_mm }
+import ./depths { max_depth, units_per_mm }
 
 pub const max_bits = 32
 pub type Bits = Int where 1 <= it <= max_bits
@@ -16,8 +16,8 @@ const finest_step = units_per_mm >> finest_places
 const coarsest_power = 21
 
 // Rain and snow together.
-pub type Total = Int where 0 <= it <= 2 * max_amount
-pub type Step = Int where 1 <= it <= 4 * max_amount
+pub type Total = Int where 0 <= it <= 2 * max_depth
+pub type Step = Int where 1 <= it <= 4 * max_depth
 
 pub data Scale {
   step: Step,
@@ -27,7 +27,7 @@ pub data Scale {
 // Returns the finest scale that reaches `wettest`.
 pub fn fitting(wettest: Total, bits: Bits) -> Scale {
   claim result.top == ((1 << bits) - 1) * result.step and result.top >= wettest
-  claim is_power_of_two(result.step) and result.top <= 4 * max_amount
+  claim is_power_of_two(result.step) and result.top <= 4 * max_depth
   claim every other: Int {
     if is_power_of_two(other) and ((1 << bits) - 1) * other >= wettest { result.step <= other }
   }
@@ -93,9 +93,9 @@ pub spec fn Scale.is_whole_steps(self, depth: Int) -> Bool { depth % @step == 0 
 
 // Formats the step in millimetres, with every digit that it has.
 pub fn Scale.step_text(self) -> Text {
-  claim amounts.is_decimal_for(result, @step)
+  claim depths.is_decimal_for(result, @step)
 
-  amounts.show_exact(@step)
+  depths.show_exact(@step)
 }
 
 // Every step that packing can choose, with its text.

@@ -2,7 +2,7 @@ expect fitting(255 * units_per_mm, 8).step_text() == "1"
 expect fitting(255 * units_per_mm + 1, 8).step_text() == "2"
 expect fitting(30 * units_per_mm, 8).step_text() == "0.125"
 expect fitting(0, 8).step_text() == "0.00000095367431640625"
-expect fitting(2 * max_amount, 1).step_text() == "2097152"
+expect fitting(2 * max_depth, 1).step_text() == "2097152"
 
 test "a scale reaches the wettest total, and half its step wouldn't" (wettest: Total, bits: Bits) {
   scale = fitting(wettest, bits)
@@ -23,7 +23,7 @@ test "rounding to a step" {
 }
 
 test "each step that packing can choose reads back" {
-  scale = fitting(min(finest_step << each(0..=41), 2 * max_amount), 1)
+  scale = fitting(min(finest_step << each(0..=41), 2 * max_depth), 1)
   expect read_step(scale.step_text()) == scale.step
 }
 

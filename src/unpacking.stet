@@ -1,6 +1,6 @@
 // Reads a packed file back, and refuses one that's damaged.
 import io
-import ./amounts { units_per_mm }
+import ./depths { units_per_mm }
 import ./forecast { Field }
 import ./grids { Invalid }
 import ./reading_rules { are_sound, follows, total_at }

@@ -6,7 +6,7 @@ import ./packing
 with Fs, Disk, FileInfo, FileControl = FakeDisk.new()
 
 fn expect_round_trip(exact: forecast.Forecast, bits: Bits) {
-  packed = packing.pack(exact, bits, 2 * amounts.max_amount)
+  packed = packing.pack(exact, bits, 2 * depths.max_depth)
   file = unpacked_of(output.whole_text(exact, packed))
   expect (file.rows, file.columns) == (exact.rows(), exact.columns)
   expect file.hours.map(hour => hour.number) == exact.hours.map(hour => hour.number)
@@ -143,7 +143,7 @@ test "what packing writes is accepted whole, and refused if it's cut at any byte
   bits: Bits,
 ) {
   exact = forecast_from(weather)
-  whole = output.whole_text(exact, packing.pack(exact, bits, 2 * amounts.max_amount))
+  whole = output.whole_text(exact, packing.pack(exact, bits, 2 * depths.max_depth))
   expect refusal(whole) == "accepted"
   for size in 1..whole.size {
     last_line = 1 + whole[..size - 1].count(byte => byte == '\n')

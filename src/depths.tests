@@ -2,14 +2,14 @@ expect read("1") == units_per_mm
 expect read("0.125") == units_per_mm / 8
 expect read("1.5e-3") == read("0.0015000000")
 expect read("-0.0") == 0
-expect read("1000000") == max_amount
+expect read("1000000") == max_depth
 
 test "what can't be held exactly is refused" {
   text = each("", "rain", "NaN", "1,5", "-0.000001", "0.0000001", "1000000.000001", "1e30")
   expect read(text) is none
 }
 
-expect read_limit("2000000") == 2 * max_amount
+expect read_limit("2000000") == 2 * max_depth
 expect read_limit("2000000.000001") is none
 
 expect show(0) == "0.000000"
@@ -20,9 +20,9 @@ expect show_exact(0) == "0"
 expect show_exact(120 * units_per_mm) == "120"
 expect show_exact(4_000_000 * units_per_mm - (units_per_mm >> 20)) == "3999999.99999904632568359375"
 
-test "what's shown reads back as no less, and under a millionth more" (amount: Amount) {
-  back = read(show(amount)) else panic("it's a depth")
-  expect amount <= back < amount + units_per_millionth
+test "what's shown reads back as no less, and under a millionth more" (depth: Depth) {
+  back = read(show(depth)) else panic("it's a depth")
+  expect depth <= back < depth + units_per_millionth
 }
 
 expect show_exact(round(units_per_mm / 4096 * 19_374, none)) == "4.72998046875"

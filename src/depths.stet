@@ -1,4 +1,5 @@
-// Depths of water, held exactly.
+// Depths of water, held exactly. A depth may be a running total, a step or an error. It's only
+// called an amount if it's what fell in a period.
 //
 // People write depths as decimals, and the scales' steps are powers of two of a millimetre. So the
 // program counts in a unit that divides both, and never uses floating point.
@@ -9,13 +10,13 @@ const units_per_millionth = units_per_mm / 1_000_000
 
 // A kilometre of water is far beyond any forecast, and leaves an Int room for sums.
 pub const max_mm = 1_000_000
-pub const max_amount = max_mm * units_per_mm
+pub const max_depth = max_mm * units_per_mm
 
 // A depth, in units.
-pub type Amount = Int where 0 <= it <= max_amount
+pub type Depth = Int where 0 <= it <= max_depth
 
-// An error, or a limit on one, in units. Rain and snow together can be off by more than an Amount.
-pub type Limit = Int where 0 <= it <= 2 * max_amount
+// An error, or a limit on one, in units. Rain and snow together can be off by more than a Depth.
+pub type Limit = Int where 0 <= it <= 2 * max_depth
 
 type Millimetres = Decimal(6)
 
@@ -30,10 +31,10 @@ pub const expected = "millimetres from 0 to 1000000, with at most 6 decimal plac
 pub const expected_limit = "millimetres from 0 to 2000000, with at most 6 decimal places"
 
 // These return none unless the text is in range, and can be held exactly.
-pub fn read(text: Str) -> Amount? {
+pub fn read(text: Str) -> Depth? {
   claim is_reading(result, text, 1_000_000)
 
-  Amount.of(try read_limit(text))
+  Depth.of(try read_limit(text))
 }
 
 pub fn read_limit(text: Str) -> Limit? {
@@ -88,7 +89,7 @@ pub spec fn place_value(place: Places) -> Int { units_per_mm / 10.power(place) }
 // Formats units as millimetres. It rounds up, so an error is never understated.
 pub fn show(units: Int) -> Text {
   // A user can give any error that was shown as the limit, and it's the least one that allows it.
-  claim if 0 <= units <= 2 * max_amount {
+  claim if 0 <= units <= 2 * max_depth {
     read_limit(result) is some(limit) and units <= limit < units + units_per_mm / 1_000_000
   }
 
