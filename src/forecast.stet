@@ -7,12 +7,12 @@ import ./scales { Total }
 pub type Field = rain | snow | total
 
 // The lists have an item for each location, a row after another.
-pub data Hour { number: Int, rain: List<Depth>, snow: List<Depth> }
+pub data ExactHour { number: Int, rain: List<Depth>, snow: List<Depth> }
 
 pub type Forecast {
   pub readonly columns: Size,
   pub readonly locations: Size,
-  pub readonly hours: List<Hour>,
+  pub readonly hours: List<ExactHour>,
 } where every hour in hours { hour.rain.size == locations and hour.snow.size == locations }
   claim @hours.size > 0 and @locations > 0 and @columns > 0 and @locations % @columns == 0
 
@@ -47,9 +47,9 @@ pub fn Forecast.new(take rain: Series, take snow: Series) -> Forecast {
     fail Invalid { message: "the rain and the snow don't have the same rows and columns" }
   }
 
-  var hours = List<Hour>()
+  var hours = List<ExactHour>()
   for grid in rain.into_grids() {
-    hours.push(Hour { number: grid.hour, rain: grid.depths, snow: [] })
+    hours.push(ExactHour { number: grid.hour, rain: grid.depths, snow: [] })
   }
 
   for at, grid in snow.into_grids() { hours[at].snow = grid.depths }
@@ -71,7 +71,7 @@ pub fn Forecast.history(self, location: Int) -> History {
   }
 }
 
-pub fn Hour.depth(self, field: Field, location: Int) -> Total {
+pub fn ExactHour.depth(self, field: Field, location: Int) -> Total {
   match field {
     :rain => @rain[location]
     :snow => @snow[location]
@@ -79,7 +79,7 @@ pub fn Hour.depth(self, field: Field, location: Int) -> Total {
   }
 }
 
-pub fn Hour.wettest(self, field: Field) -> Total {
+pub fn ExactHour.wettest(self, field: Field) -> Total {
   claim every location in 0..@rain.size { @depth(field, location) <= result }
   claim result == 0 or any location in 0..@rain.size { @depth(field, location) == result }
 

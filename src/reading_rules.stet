@@ -5,10 +5,10 @@ import ./packing { Packing }
 import ./periods { Period }
 import ./promises
 import ./scales
-import ./unpacking { Hour, Unpacked }
+import ./unpacking { PackedHour, Unpacked }
 
 // The hours are in order and have one shape, and no step or decoded total decreases.
-pub spec fn are_sound(hours: [Hour], locations: Int) -> Bool {
+pub spec fn are_sound(hours: [PackedHour], locations: Int) -> Bool {
   every at, hour in hours {
     hour.number >= 0
       and hour.rain.size == locations
@@ -17,14 +17,14 @@ pub spec fn are_sound(hours: [Hour], locations: Int) -> Bool {
   }
 }
 
-pub spec fn follows(before: Hour, hour: Hour, locations: Int) -> Bool {
+pub spec fn follows(before: PackedHour, hour: PackedHour, locations: Int) -> Bool {
   before.number < hour.number and before.step <= hour.step and every location in 0..locations {
     depth(before, :rain, location) <= depth(hour, :rain, location)
       and depth(before, :snow, location) <= depth(hour, :snow, location)
   }
 }
 
-pub spec fn depth(hour: Hour, field: Field, location: Int) -> Int {
+pub spec fn depth(hour: PackedHour, field: Field, location: Int) -> Int {
   claim result >= 0
 
   rain = Int(hour.rain.get(location) else 0) * hour.step
@@ -36,7 +36,7 @@ pub spec fn depth(hour: Hour, field: Field, location: Int) -> Int {
   }
 }
 
-pub spec fn total_at(hours: [Hour], mark: Int, field: Field, location: Int) -> Int {
+pub spec fn total_at(hours: [PackedHour], mark: Int, field: Field, location: Int) -> Int {
   if 1 <= mark <= hours.size { depth(hours[mark - 1], field, location) } else { 0 }
 }
 
@@ -59,7 +59,7 @@ pub spec fn printed(
 }
 
 pub spec fn rounded_at(
-  hours: [Hour],
+  hours: [PackedHour],
   mark: Int,
   field: Field,
   location: Int,

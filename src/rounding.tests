@@ -3,16 +3,16 @@ const largest_code = 7
 
 fn scale_of(step: Int) -> Scale { Scale { step, top: step * largest_code } }
 
-type Fall = Int where 0 <= it <= 12
+type TinyDepth = Int where 0 <= it <= 12
 
-// What falls in one hour. None makes dry hours common.
-data Weather { rain: Fall?, snow: Fall?, is_coarser: Bool }
+// What falls in one hour, and whether its step doubles. None makes dry hours common.
+data TinyHour { rain: TinyDepth?, snow: TinyDepth?, is_coarser: Bool }
 
 // Returns the running totals of the first few hours, and nested scales that reach them.
-fn forecast_of(weather: [Weather]) -> (History, List<Scale>) {
+fn history_and_scales(hours: [TinyHour]) -> (History, List<Scale>) {
   var exact = History { rain: [], snow: [] }, scales = List<Scale>()
   var rain = 0, snow = 0, step = 1
-  for hour in weather.first_items(8) {
+  for hour in hours.first_items(8) {
     rain += hour.rain else 0
     snow += hour.snow else 0
     if hour.is_coarser { step *= 2 }
@@ -74,8 +74,11 @@ fn error_if_valid(exact: History, scales: [Scale], rounded: History) -> Int? {
   })
 }
 
-test "a rounding is found exactly when the model has one" (weather: List<Weather>, slack: Fall) {
-  (exact, scales) = forecast_of(weather)
+test "a rounding is found exactly when the model has one" (
+  hours: List<TinyHour>,
+  slack: TinyDepth,
+) {
+  (exact, scales) = history_and_scales(hours)
   least = least_error(exact, scales)
   expect within(exact, scales, least - 1) is none
   for tolerance in [least, least + slack] {
@@ -84,8 +87,8 @@ test "a rounding is found exactly when the model has one" (weather: List<Weather
   }
 }
 
-test "the closest rounding is as close as the model's best" (weather: List<Weather>) {
-  (exact, scales) = forecast_of(weather)
+test "the closest rounding is as close as the model's best" (hours: List<TinyHour>) {
+  (exact, scales) = history_and_scales(hours)
   rounded = closest(exact, scales)
   expect error_if_valid(exact, scales, rounded) == least_error(exact, scales)
   expect worst_error(exact, rounded) == least_error(exact, scales)

@@ -11,12 +11,12 @@ const max_decoded = max_decoded_mm * units_per_mm
 
 // The lists have a code for each location, a row after another. The total's codes are checked and
 // then dropped, so they can't disagree.
-pub data Hour { number: Int, step: Step, rain: List<u32>, snow: List<u32> }
+pub data PackedHour { number: Int, step: Step, rain: List<u32>, snow: List<u32> }
 
 pub type Unpacked {
   pub readonly rows: Int,
   pub readonly columns: Int,
-  pub readonly hours: List<Hour>,
+  pub readonly hours: List<PackedHour>,
 }
   claim @rows > 0 and @columns > 0 and @hours.size > 0 and are_sound(@hours, @rows * @columns)
 
@@ -32,7 +32,7 @@ pub fn Unpacked.hour_numbers(self) -> List<Int> {
 pub type Mark = Size
 
 // Returns a running total, in units.
-pub fn decoded(hours: [Hour], mark: Mark, field: Field, location: Int) -> Int {
+pub fn decoded(hours: [PackedHour], mark: Mark, field: Field, location: Int) -> Int {
   claim result == total_at(hours, mark, field, location)
 
   if mark == 0 { return 0 }
@@ -51,7 +51,7 @@ pub fn read(take input: io.Reader) -> Unpacked {
     last read_header returned stated and (stated.hours is none or stated.hours == result.hours.size)
   }
 
-  var lines = Lines { input }, hours = List<Hour>()
+  var lines = Lines { input }, hours = List<PackedHour>()
   header = read_header(edit lines)
   while lines.next() is some(heading) {
     if header.hours == hours.size {
@@ -103,7 +103,12 @@ fn read_count(edit lines: Lines, name: Str) -> Count {
   fail lines.invalid("expected `{name}` and a whole number above 0")
 }
 
-fn read_hour(edit lines: Lines, header: Header, earlier: [Hour], heading: [u8]) -> Hour {
+fn read_hour(
+  edit lines: Lines,
+  header: Header,
+  earlier: [PackedHour],
+  heading: [u8],
+) -> PackedHour {
   spec locations = header.rows * header.columns
   claim if succeeds {
     result.number >= 0
@@ -115,12 +120,12 @@ fn read_hour(edit lines: Lines, header: Header, earlier: [Hour], heading: [u8]) 
   (number, step) = read_heading(lines, earlier, heading)
   rain = read_part(edit lines, header, earlier, step, :rain)
   snow = read_part(edit lines, header, earlier, step, :snow)
-  hour = Hour { number, step, rain, snow }
+  hour = PackedHour { number, step, rain, snow }
   check_total(edit lines, header, hour)
   hour
 }
 
-fn read_heading(lines: Lines, earlier: [Hour], heading: [u8]) -> (Int, Step) {
+fn read_heading(lines: Lines, earlier: [PackedHour], heading: [u8]) -> (Int, Step) {
   ["hour", number_word, "step", step_word] =
     heading.split(' ').list() else fail lines.invalid("expected a line such as `hour 1 step 0.5`")
   number = whole_number(number_word) else fail lines.invalid("expected a whole number after `hour`")
@@ -143,7 +148,7 @@ fn read_heading(lines: Lines, earlier: [Hour], heading: [u8]) -> (Int, Step) {
 fn read_part(
   edit lines: Lines,
   header: Header,
-  earlier: [Hour],
+  earlier: [PackedHour],
   step: Step,
   part: Field,
 ) -> List<u32> {
@@ -170,7 +175,7 @@ fn read_part(
   codes
 }
 
-fn check_total(edit lines: Lines, header: Header, hour: Hour) {
+fn check_total(edit lines: Lines, header: Header, hour: PackedHour) {
   check_name(edit lines, :total)
   for row in 0..header.rows {
     for column, code in read_row(edit lines, header, hour.step) {
