@@ -151,7 +151,7 @@ These are proved for any forecast that the command has read, at every budget.
   goes to the most bits. So a larger budget never refuses a limit that a smaller one meets.
 - Choosing the integers always ends, and never overflows or panics. How long it takes isn't proved.
 
-**A refusal** (`pack`, and `run` and `pack_command` in src/main.stet)
+**A refusal** (`pack`, and src/pack_command.stet)
 - The command refuses a budget, and exits with 1, just when no integers could keep the rules above
   within the limit, in that many bits or fewer. It then writes no file. Steps other than the finest
   powers of two can do better (NOTES.md).
@@ -174,7 +174,7 @@ These are proved for any forecast that the command has read, at every budget.
   no total decreases. The rain comes from the first file and the snow from the second.
 
 **Amounts,** for any packed file that's accepted (src/reading_rules.stet, src/periods.stet,
-src/listing.stet and src/main_amounts.stet)
+src/listing.stet and src/amounts_command.stet)
 - An amount is the decoded total at its period's end less that at its beginning. For a rounded
   amount, the totals of rain and of snow are first rounded to the nearest, with a half going up.
 - Rounded or not, an amount is never negative, and rain plus snow equals total. However a span is

@@ -8,7 +8,7 @@ import ./depths { Places }
 import ./periods { HourNumber, Interval, Request }
 import ./scales { Bits }
 
-pub data Options { rain: cli.File, snow: cli.File, bits: Bits, max_error: Text, out: cli.File }
+pub data PackOptions { rain: cli.File, snow: cli.File, bits: Bits, max_error: Text, out: cli.File }
 pub data AmountsOptions { packed: cli.File, request: Request, places: Places?, inputs: Inputs? }
 pub data Inputs { rain: cli.File, snow: cli.File }
 
@@ -90,7 +90,7 @@ Files is cli.Cli {
 // option, and `help` would be too, where both are the names of inputs.
 pub fn is_amounts() -> Bool { Env.args().first() is some(word) and word == "amounts" }
 
-pub fn read_options() -> Options {
+pub fn read_pack_options() -> PackOptions {
   claim if succeeds {
     last cli.read<Files> returned files
       and (result.rain, result.snow) == (files.first, files.second)
@@ -111,7 +111,13 @@ pub fn read_options() -> Options {
 
   files = cli.read<Files>("rainpack", reject_repeats: true)
   out = files.out else panic("PackLine requires --out")
-  Options { rain: files.first, snow: files.second, bits: line.bits, max_error: line.max_error, out }
+  PackOptions {
+    rain: files.first,
+    snow: files.second,
+    bits: line.bits,
+    max_error: line.max_error,
+    out,
+  }
 }
 
 pub fn read_amounts_options() -> AmountsOptions {

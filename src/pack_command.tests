@@ -2,7 +2,6 @@ import server/scenarios {
   CommandResult, check_all_or_nothing, check_concurrent, read_file, run_command, start_command,
   write_file,
 }
-import ./depths
 import ./main { failure, sample_packed, sample_rain, sample_report, sample_snow, with_tool }
 
 test "it writes the integer grids, and compares their errors" with scenarios {

@@ -1,22 +1,30 @@
-// The command that reads a packed file back.
-part of main
+// rainpack amounts PACKED [--from H] [--to H] [--every N] [--running] [--places N]
+//   [--rain FILE --snow FILE]
+import cli
+import io
+import ./accuracy
+import ./command_line { AmountsOptions, read_amounts_options }
+import ./failures { Failure, bad_input }
+import ./input_files { read_forecast, read_packed }
+import ./listing
+import ./periods
+import ./unpacking
 
-fn read_packed(path: Path, name: Str) -> Unpacked {
-  unpacking.read(io.reader(path)) catch e {
-    fail match e {
-      grids.Invalid(invalid) => bad_input("{name}: {invalid.message}")
-      io.Error(error) => bad_input("{error.unquoted()}")
-    }
+// Returns the exit code.
+pub fn run() -> u8 {
+  claim never uses files except [files.read]
+
+  options = read_amounts_options() catch e {
+    if e.reason is not :help { return cli.report(e) }
+    print(e.help.map(line => "{line}\n").join("")) catch failure { return failure.report() }
+    return 0
   }
+
+  list_or_measure(options) catch failure { return failure.report() }
+  0
 }
 
-fn print(text: [u8]) {
-  io.write_stdout(text) catch e {
-    fail Failure { cause: :write_failed, message: "the output couldn't be printed: {e}" }
-  }
-}
-
-fn run_amounts(options: AmountsOptions) {
+fn list_or_measure(options: AmountsOptions) {
   // Nothing is printed until the whole file has been checked, or if anything is refused.
   claim before print(_) { unpacking.read returned _ and periods.choose returned _ }
   claim if fails Failure { cause: :bad_input, .. } { print never called }
@@ -46,15 +54,8 @@ fn run_amounts(options: AmountsOptions) {
   }
 }
 
-fn amounts_command() -> u8 {
-  claim never uses files except [files.read]
-
-  options = read_amounts_options() catch e {
-    if e.reason is not :help { return cli.report(e) }
-    print(e.help.map(line => "{line}\n").join("")) catch failure { return failure.report() }
-    return 0
+fn print(text: [u8]) {
+  io.write_stdout(text) catch e {
+    fail Failure { cause: :write_failed, message: "the output couldn't be printed: {e}" }
   }
-
-  run_amounts(options) catch failure { return failure.report() }
-  0
 }
