@@ -37,7 +37,7 @@ fn list_or_measure(options: AmountsOptions) {
       and places == options.places
   }
 
-  file = read_packed(options.packed.path(), "{options.packed}")
+  file = read_packed(options.packed)
   chosen = periods.choose(file.hour_numbers(), options.request) catch e {
     fail bad_input(e.message)
   }
