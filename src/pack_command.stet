@@ -73,11 +73,7 @@ fn pack_files(options: PackOptions) {
   limit = depths.read_limit(options.max_error)
     else fail bad_input("--max-error: expected {depths.expected_limit}")
 
-  check_out_is_no_input(options)
-  if is_report_file(options.out.path()) {
-    fail bad_input("--out is the file that standard output goes to")
-  }
-
+  check_out(options)
   forecast = read_forecast(options.rain, options.snow)
   packed = packing.pack(forecast, options.bits, limit) catch over {
     fail refusal(forecast, options, over)
@@ -110,14 +106,21 @@ spec fn names_least_error(message: [u8], forecast: Forecast, over: OverLimit) ->
   message.ends_with("{depths.show(over.least_error)} mm, at row {row}, column {column}.")
 }
 
-fn check_out_is_no_input(options: PackOptions) {
+// Fails if saving at --out would replace a file that this run uses for something else.
+fn check_out(options: PackOptions) {
   out = options.out.path()
-  is_input = (io.is_same_file(out, options.rain.path())
-      or io.is_same_file(out, options.snow.path())) catch e {
-    fail bad_input("{e.unquoted()}")
+  {
+    if is_input(out, options) { fail bad_input("--out is one of the inputs") }
+    if is_report_file(out) {
+      fail bad_input("--out is the file that standard output goes to")
+    }
+  } catch io.Error(error) {
+    fail bad_input("{error.unquoted()}")
   }
+}
 
-  if is_input { fail bad_input("--out is one of the inputs") }
+fn is_input(out: Path, options: PackOptions) -> Bool {
+  io.is_same_file(out, options.rain.path()) or io.is_same_file(out, options.snow.path())
 }
 
 // Saving would replace that file, and lose both what it held and the report. A device or a pipe is
@@ -125,9 +128,7 @@ fn check_out_is_no_input(options: PackOptions) {
 fn is_report_file(out: Path) -> Bool {
   claim never uses files except [io.stat, io.is_same_file]
 
-  (io.stat(out)?.kind == :file and io.is_same_file(out, "/dev/stdout")) catch e {
-    fail bad_input("{e.unquoted()}")
-  }
+  io.stat(out)?.kind == :file and io.is_same_file(out, "/dev/stdout")
 }
 
 fn save(out: Path, forecast: Forecast, packing: Packing) {
