@@ -16,6 +16,9 @@ pub fn run() -> u8 {
 
   options = read_amounts_options() catch e {
     if e.reason is not :help { return cli.report(e) }
+
+    // This command exits with 3 whenever it can't print, so its help goes through `print` too.
+    // Packing only promises that for its grids and its report, and leaves its help to cli.
     print(e.help.map(line => "{line}\n").join("")) catch failure { return failure.report() }
     return 0
   }

@@ -1,16 +1,19 @@
-// Reads each command's options.
-//
-// The limits in package.stet can only name arguments, as `may edit $--out` does, if every file
-// comes from one type. That's `Files`. Each command also has a type of its own, with text in place
-// of files, which gives its help, its errors and its other values.
+// Reads each command's options. The comments on PackLine, AmountsCommand and AmountsLine are the
+// help. Files come from file_arguments.stet, which says why, and has to list any new option too.
 import cli
 import ./depths { Places }
+import ./file_arguments { AmountsFiles, FileName, Inputs, PackFiles }
 import ./periods { HourNumber, Interval, Request }
 import ./scales { Bits }
 
 pub data PackOptions { rain: cli.File, snow: cli.File, bits: Bits, max_error: Text, out: cli.File }
 pub data AmountsOptions { packed: cli.File, request: Request, places: Places?, inputs: Inputs? }
-pub data Inputs { rain: cli.File, snow: cli.File }
+
+// These are shared with file_arguments.stet. Each other option is spelled as its field is.
+pub const bits_option = "-b --bits N"
+pub const max_error_option = "-e --max-error MM"
+pub const out_option = "-o --out FILE"
+pub const every_option = "--every N"
 
 // Rounds running totals of rain and snow to small integers that never decode to negative rain.
 // To read a packed file back, see `rainpack amounts --help`.
@@ -25,9 +28,9 @@ data PackLine {
 PackLine is cli.Cli {
   rain as "RAIN"
   snow as "SNOW"
-  bits as "-b --bits N"
-  max_error as "-e --max-error MM"
-  out as "-o --out FILE"
+  bits as bits_option
+  max_error as max_error_option
+  out as out_option
 }
 
 type AmountsCommand =
@@ -45,45 +48,16 @@ data AmountsLine {
   snow: Text?,          // the snow that was packed, which goes with --rain
 } where (rain is none) == (snow is none), "--rain and --snow have to be given together"
 
-// `Files` would refuse these too, but under packing's name for the operand.
-type FileName = Text where it != "" and it != "-", "has to name a file"
-
 AmountsCommand is cli.Cli
 
 AmountsLine is cli.Cli {
   packed as "PACKED"
   from as "--from H"
   to as "--to H"
-  interval as "--every N"
+  interval as every_option
   places as "--places N"
   rain as "--rain FILE"
   snow as "--snow FILE"
-}
-
-// It needs every option of both commands, to tell their values from the operands. Repeated options
-// are refused here too, since `cli.parse` can't do that.
-data Files {
-  first: cli.File,
-  second: cli.File,
-  bits: Text?,
-  max_error: Text?,
-  out: cli.File?,
-  from: Text?,
-  to: Text?,
-  interval: Text?,
-  running: List<Bool>,  // `reject_repeats` lets a flag repeat, so its uses are counted
-  places: Text?,
-  rain: cli.File?,
-  snow: cli.File?,
-}
-
-Files is cli.Cli {
-  first as "RAIN"
-  second as "SNOW"
-  bits as "-b --bits N"
-  max_error as "-e --max-error MM"
-  out as "-o --out FILE"
-  interval as "--every N"
 }
 
 // Only the first argument chooses. As a subcommand of cli's, `amounts` would also be taken after an
@@ -92,9 +66,9 @@ pub fn is_amounts() -> Bool { Env.args().first() is some(word) and word == "amou
 
 pub fn read_pack_options() -> PackOptions {
   claim if succeeds {
-    last cli.read<Files> returned files
-      and (result.rain, result.snow) == (files.first, files.second)
-      and files.out == result.out
+    last cli.read<file_arguments.AllArguments> returned arguments
+      and (result.rain, result.snow) == (arguments.rain_or_command, arguments.snow_or_packed)
+      and arguments.out == result.out
   }
 
   claim if succeeds {
@@ -103,28 +77,14 @@ pub fn read_pack_options() -> PackOptions {
       and result.max_error == parsed.max_error
   }
 
-  line = parse<PackLine>() catch e {
-    // If that value is a file's name, `Files` fails too, with better advice.
-    if e.reason is :value_starts_with_dash { _ = cli.read<Files>("rainpack") }
-    fail e
-  }
-
-  files = cli.read<Files>("rainpack", reject_repeats: true)
-  out = files.out else panic("PackLine requires --out")
-  PackOptions {
-    rain: files.first,
-    snow: files.second,
-    bits: line.bits,
-    max_error: line.max_error,
-    out,
-  }
+  line = parse<PackLine>() catch e { fail file_arguments.with_file_advice(e) }
+  PackFiles { rain, snow, out } = file_arguments.for_packing()
+  PackOptions { rain, snow, bits: line.bits, max_error: line.max_error, out }
 }
 
 pub fn read_amounts_options() -> AmountsOptions {
   :amounts(line) = parse<AmountsCommand>()
-  files = cli.read<Files>("rainpack", reject_repeats: true)
-  if files.running.size > 1 { fail cli.invalid("rainpack", "--running was given twice") }
-
+  AmountsFiles { packed, inputs } = file_arguments.for_amounts()
   request = Request {
     from: line.from,
     to: line.to,
@@ -132,13 +92,7 @@ pub fn read_amounts_options() -> AmountsOptions {
     is_running: line.running,
   }
 
-  inputs: Inputs? = if files.rain is some(rain) and files.snow is some(snow) {
-    Inputs { rain, snow }
-  } else {
-    none
-  }
-
-  AmountsOptions { packed: files.second, request, places: line.places, inputs }
+  AmountsOptions { packed, request, places: line.places, inputs }
 }
 
 fn parse<T: cli.Cli + Owned>() -> T {
