@@ -4,7 +4,7 @@ import ./depths { Places, units_per_mm }
 import ./forecast { Field, Forecast }
 import ./grids { Invalid }
 import ./periods { Period }
-import ./unpacking { Mark, Unpacked }
+import ./unpacked { Mark, Unpacked }
 
 const least_wet = units_per_mm / 10
 

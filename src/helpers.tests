@@ -1,7 +1,8 @@
 import io
 import ./forecast { Forecast }
 import ./grids
-import ./unpacking { Unpacked }
+import ./unpacked { Unpacked }
+import ./unpacking
 
 pub fn series_of(text: Str) -> grids.Series {
   var reader = grids.Reader.new()

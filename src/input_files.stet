@@ -4,7 +4,8 @@ import io
 import ./failures { bad_input }
 import ./forecast { Forecast }
 import ./grids
-import ./unpacking { Unpacked }
+import ./unpacked { Unpacked }
+import ./unpacking
 
 pub fn read_forecast(rain_file: cli.File, snow_file: cli.File) -> Forecast {
   claim before Forecast.new(rain, snow) {

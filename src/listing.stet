@@ -6,7 +6,7 @@ import ./layout { is_whole_lines, lines_of }
 import ./output { add_line }
 import ./periods { Period }
 import ./reading_rules { printed }
-import ./unpacking { Mark, Unpacked }
+import ./unpacked { Mark, Unpacked }
 
 // Passes the text to `add` a period at a time, since all of it can take gigabytes.
 pub fn write<E>(file: Unpacked, chosen: [Period], places: Places?, add: fn([u8]) fails E) {

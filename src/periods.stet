@@ -3,7 +3,7 @@ import ./depths { Places }
 import ./forecast { Field }
 import ./grids { Invalid }
 import ./reading_rules
-import ./unpacking { Mark, Unpacked, decoded }
+import ./unpacked { Mark, Unpacked, decoded }
 
 pub type HourNumber = Int where it >= 0
 pub type Interval = Int where it >= 1

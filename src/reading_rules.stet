@@ -5,7 +5,7 @@ import ./packing { Packing }
 import ./periods { Period }
 import ./promises
 import ./scales
-import ./unpacking { PackedHour, Unpacked }
+import ./unpacked { PackedHour, Unpacked }
 
 // The hours are in order and have one shape, and no step or decoded total decreases.
 pub spec fn are_sound(hours: [PackedHour], locations: Int) -> Bool {

@@ -3,46 +3,12 @@ import io
 import ./depths { units_per_mm }
 import ./forecast { Field }
 import ./grids { Invalid }
-import ./reading_rules { are_sound, follows, total_at }
+import ./reading_rules { follows, total_at }
 import ./scales { Bits, Step }
+import ./unpacked { PackedHour, Unpacked, decoded }
 
 const max_decoded_mm = 4_000_000
 const max_decoded = max_decoded_mm * units_per_mm
-
-// The lists have a code for each location, a row after another. The total's codes are checked and
-// then dropped, so they can't disagree.
-pub data PackedHour { number: Int, step: Step, rain: List<u32>, snow: List<u32> }
-
-pub type Unpacked {
-  pub readonly rows: Int,
-  pub readonly columns: Int,
-  pub readonly hours: List<PackedHour>,
-}
-  claim @rows > 0 and @columns > 0 and @hours.size > 0 and are_sound(@hours, @rows * @columns)
-
-pub fn Unpacked.hour_numbers(self) -> List<Int> {
-  claim every at, hour in result {
-    hour >= 0 and every earlier in result[..at] { earlier < hour }
-  }
-
-  @hours.map(hour => hour.number)
-}
-
-// A point in a forecast: 0 is the start, when all totals are 0, and n is its nth hour.
-pub type Mark = Size
-
-// Returns a running total, in units.
-pub fn decoded(hours: [PackedHour], mark: Mark, field: Field, location: Int) -> Int {
-  claim result == total_at(hours, mark, field, location)
-
-  if mark == 0 { return 0 }
-  hour = hours[mark - 1]
-  match field {
-    :rain => Int(hour.rain[location]) * hour.step
-    :snow => Int(hour.snow[location]) * hour.step
-    :total => (Int(hour.rain[location]) + hour.snow[location]) * hour.step
-  }
-}
 
 // Each line is checked before the next is read, so a failure names the first that's wrong.
 pub fn read(take input: io.Reader) -> Unpacked {
@@ -65,7 +31,7 @@ pub fn read(take input: io.Reader) -> Unpacked {
     fail lines.ended_early()
   }
 
-  Unpacked { rows: header.rows, columns: header.columns, hours }
+  Unpacked(header.rows, header.columns, hours)
 }
 
 // A damaged header can give any shape, so no memory is reserved on its word.
