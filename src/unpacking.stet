@@ -3,6 +3,7 @@ import io
 import ./depths { units_per_mm }
 import ./forecast { Field }
 import ./grids { Invalid }
+import ./packed_lines { Lines }
 import ./reading_rules { follows, total_at }
 import ./scales { Bits, Step }
 import ./unpacked { PackedHour, Unpacked, decoded }
@@ -14,23 +15,22 @@ const max_decoded = max_decoded_mm * units_per_mm
 pub fn read(take input: io.Reader) -> Unpacked {
   // A file that says how many hours it has is only accepted with just that many.
   claim if succeeds {
-    last read_header returned stated and (stated.hours is none or stated.hours == result.hours.size)
+    last read_header returned (stated, _)
+      and if stated.hour_count is some(count) { result.hours.size == count }
   }
 
-  var lines = Lines { input }, hours = List<PackedHour>()
-  header = read_header(edit lines)
+  var lines = Lines(input), hours = List<PackedHour>()
+  (header, first_heading) = read_header(edit lines)
+  hours.push(read_hour(edit lines, header, hours, first_heading))
   while lines.next() is some(heading) {
-    if header.hours == hours.size {
-      fail lines.invalid("the header says that the file ends after {hours.size.with_noun("hour")}")
+    if header.hour_count is some(count) and hours.size == count {
+      fail lines.invalid("the header says that the file ends after {count.with_noun("hour")}")
     }
 
     hours.push(read_hour(edit lines, header, hours, heading))
   }
 
-  if hours.is_empty() or (header.hours is some(count) and hours.size < count) {
-    fail lines.ended_early()
-  }
-
+  if header.hour_count is some(count) and hours.size < count { fail lines.ended_early() }
   Unpacked(header.rows, header.columns, hours)
 }
 
@@ -39,27 +39,32 @@ data Header {
   bits: Bits,
   rows: Count,
   columns: Count,
-  hours: Count?,  // older files don't say
+  hour_count: Count?,  // an older file has none, so it may end after any whole hour
 }
 
 type Count = Int where it >= 1
 
-fn read_header(edit lines: Lines) -> Header {
+// Returns the first hour's heading too, since only that shows where an older file's header ends.
+fn read_header(edit lines: Lines) -> (Header, List<u8>) {
   bits = Bits.of(read_count(edit lines, "bits"))
     else fail lines.invalid("expected at most {scales.max_bits} bits")
   rows = read_count(edit lines, "rows")
   columns = read_count(edit lines, "columns")
-  hours: Count? = if lines.next_starts_with("hours") {
-    read_count(edit lines, "hours")
-  } else {
-    none
+  line = lines.next_needed()
+  if not line.starts_with("hours") {
+    return (Header { bits, rows, columns, hour_count: none }, line)
   }
 
-  Header { bits, rows, columns, hours }
+  hour_count = parse_count(lines, line, "hours")
+  (Header { bits, rows, columns, hour_count }, lines.next_needed())
 }
 
 fn read_count(edit lines: Lines, name: Str) -> Count {
   line = lines.next_needed()
+  parse_count(lines, line, name)
+}
+
+fn parse_count(lines: Lines, line: [u8], name: Str) -> Count {
   if line.strip_prefix("{name} ") is some(word)
       and whole_number(word) is some(count)
       and count > 0 {
@@ -188,49 +193,4 @@ fn read_row(edit lines: Lines, header: Header, step: Step) -> List<u32> {
 // Packing writes no sign and no leading zeros.
 fn whole_number(word: [u8]) -> Int? {
   if word.size > 1 and word[0] == '0' { none } else { word.parse_digits(10) }
-}
-
-type Lines {
-  input: io.Reader,
-  number: Size = 0,          // that of the last line that was read, counting from 1
-  peeked: List<u8>? = none,  // that line, if `next` has yet to return it
-}
-
-const byte_order_mark = "\u{feff}"
-
-// Returns the next line that isn't blank or a comment, without its LF or CR LF.
-fn Lines.next(edit self) -> List<u8>? {
-  if @peeked is not none { return @peeked.take() }
-
-  loop {
-    // `read_line` would hide whether the line had a newline.
-    start = @input.position()
-    bytes = try @input.read_until('\n')
-    @number += 1
-    if @input.position() - start == bytes.size {
-      fail @invalid("it has no newline, so the file may have been cut short")
-    }
-
-    line = if start == 0 { bytes.strip_prefix(byte_order_mark) else bytes[..] } else { bytes[..] }
-    if not grids.is_blank_or_comment(line) { return copy (line.strip_suffix("\r") else line) }
-  }
-}
-
-// The line is left for `next` to return.
-fn Lines.next_starts_with(edit self, prefix: Str) -> Bool {
-  @peeked = @next()
-  @peeked is some(line) and line.starts_with(prefix)
-}
-
-fn Lines.next_needed(edit self) -> List<u8> { @next() else fail @ended_early() }
-
-fn Lines.ended_early(self) -> Invalid {
-  if @number == 0 { return Invalid { message: "line 1: the file is empty" } }
-  @invalid("the file ends early")
-}
-
-fn Lines.invalid(self, reason: Str) -> Invalid { Invalid { message: "line {@number}: {reason}" } }
-
-fn Lines.invalid_at(self, column: Int, reason: Str) -> Invalid {
-  @invalid("column {column + 1}: {reason}")
 }
