@@ -8,10 +8,10 @@ import math
 import os
 import random
 import re
-import subprocess
 from fractions import Fraction
 
-FIELDS = ["rain", "snow", "total"]
+from rainpack import FIELDS, amounts, pack
+
 MILLIONTH = Fraction(1, 10**6)
 
 # Rows, columns, hours, the least that falls and the most that adds up, both in millionths.
@@ -110,11 +110,6 @@ def wrong_sums(decoded):
     return sum(rain + snow != total for rain, snow, total in zip(*map(cells, decoded)))
 
 
-def pack(bits, limit):
-    command = [os.environ["PROGRAM"], "rain", "snow", "-b", str(bits), "-e", limit, "-o", "packed"]
-    return subprocess.run(command, capture_output=True, text=True, timeout=60)
-
-
 def check_report(report, bits, rows, columns, exact, together):
     independent = [[round_alone(grid, bits) for grid in grids] for grids in exact]
     lines = report.splitlines()
@@ -130,11 +125,6 @@ def check_report(report, bits, rows, columns, exact, together):
 
 def show_exact(depth):
     return ("%d.%020d" % divmod(depth * 10**20, 10**20)).rstrip("0").rstrip(".")
-
-
-def amounts(*options):
-    command = [os.environ["PROGRAM"], "amounts", "packed", *map(str, options)]
-    return subprocess.run(command, capture_output=True, text=True, timeout=60, check=True).stdout
 
 
 def check_amounts(options, periods, numbers, columns, exact, decoded):

@@ -3,12 +3,12 @@
 in proportion to the hours. Depths are in millionths of a millimetre, as pairs of rain and snow.
 """
 import hashlib
-import os
 import random
 import resource
-import subprocess
 from itertools import accumulate
 from pathlib import Path
+
+from rainpack import pack
 
 MM = 10**6
 YEAR = 8760
@@ -20,22 +20,23 @@ def processor_time():
     return usage.ru_utime + usage.ru_stime
 
 
-def pack(start, falls):
+def time_packing(start, falls):
     """Returns the seconds that each hour took, and a digest of the file and the report."""
     for name, first, part in zip(["rain", "snow"], start, zip(*falls)):
         totals = enumerate(accumulate(part), 1)
         Path(name).write_text("".join(f"hour {at}\n{first + total}e-6\n" for at, total in totals))
-    command = [os.environ["PROGRAM"], "rain", "snow", "-b", "32", "-e", "1", "-o", "packed"]
     before = processor_time()
-    report = subprocess.run(command, stdout=subprocess.PIPE, check=True).stdout
+    done = pack(bits=32, limit=1, timeout=None)
     seconds = processor_time() - before
-    return seconds / len(falls), hashlib.sha256(Path("packed").read_bytes() + report).hexdigest()
+    assert done.returncode == 0, done
+    written = Path("packed").read_bytes() + done.stdout.encode()
+    return seconds / len(falls), hashlib.sha256(written).hexdigest()
 
 
 def check_growth(name, start, falls):
     """Compares a history with its first 32nd, and returns the digest of the whole."""
-    short, _ = pack(start, falls[: len(falls) // 32])
-    long, digest = pack(start, falls)
+    short, _ = time_packing(start, falls[: len(falls) // 32])
+    long, digest = time_packing(start, falls)
     print(f"{name}: {long * len(falls):.1f} s, and {long / short:.1f} times as long for each hour")
     assert long < 5 * short
     return digest[:16]

@@ -11,6 +11,10 @@ import subprocess
 import tempfile
 from pathlib import Path
 
+from rainpack import pack
+
+BITS, LIMIT = 4, 0
+
 # Each name for --out, and the file that it leads to.
 NAMES = {
     "p": "p",
@@ -52,13 +56,8 @@ def all_files():
     return {path: path.read_text() for path in Path().rglob("*") if path.is_file()}
 
 
-def pack(out, stdout):
-    command = [os.environ["PROGRAM"], "rain", "snow", "-b", "4", "-e", "0", "-o", out]
-    return subprocess.run(command, stdout=stdout, stderr=subprocess.PIPE, text=True, timeout=60)
-
-
 enter_new_folder()
-REPORT = pack("p", subprocess.PIPE).stdout
+REPORT = pack(BITS, LIMIT, "p").stdout
 GRIDS = Path("p").read_text()
 assert REPORT.startswith("Packed 1 grid") and GRIDS.startswith("bits 4\n")
 
@@ -68,7 +67,7 @@ for name, target, mode in itertools.product([*NAMES, *STREAM_NAMES], TARGETS, "w
     out = name.format(here=os.getcwd())
     with open(target, mode) as stdout:
         before = all_files()
-        run = pack(out, stdout)
+        run = pack(BITS, LIMIT, out, stdout=stdout)
     if name in STREAM_NAMES or NAMES[name] == target:
         assert run.returncode == 2 and "standard output" in run.stderr, run
         assert all_files() == before
@@ -82,4 +81,4 @@ for name, target, mode in itertools.product([*NAMES, *STREAM_NAMES], TARGETS, "w
 sender, receiver = socket.socketpair()
 for stdout in sender, tempfile.TemporaryFile(), subprocess.DEVNULL:
     enter_new_folder()
-    assert pack("p", stdout).returncode == 0 and Path("p").read_text() == GRIDS
+    assert pack(BITS, LIMIT, "p", stdout=stdout).returncode == 0 and Path("p").read_text() == GRIDS

@@ -7,13 +7,13 @@ usage: storm.py [ROWS COLUMNS HOURS]
 import math
 import os
 import re
-import subprocess
 import sys
 import time
 
+from rainpack import FIELDS, amounts, pack
+
 ROWS, COLUMNS, HOURS = map(int, sys.argv[1:]) if sys.argv[1:] else (100, 120, 66)
 BITS = 8
-FIELDS = ["rain", "snow", "total"]
 
 
 def write_storm():
@@ -37,10 +37,9 @@ def write_storm():
                     print(" ".join(["%.6f" % (depth / 1e6) for depth in row]), file=file)
 
 
-def pack(limit):
-    command = ["rain", "snow", "--bits", str(BITS), "--max-error", limit, "--out", "packed"]
+def timed_pack(limit):
     start = time.monotonic()
-    run = subprocess.run([os.environ["PROGRAM"], *command], capture_output=True, text=True)
+    run = pack(BITS, limit, timeout=None)
     print(f"{run.stdout}{run.stderr}That took {time.monotonic() - start:.1f} s.\n")
     return run
 
@@ -84,8 +83,7 @@ def read_amounts(every):
     """Returns each field's grid of amounts, added up over periods of `every` hours."""
     start = time.monotonic()
     with open("listed", "w") as listed:
-        command = [os.environ["PROGRAM"], "amounts", "packed", "--every", str(every)]
-        subprocess.run(command, stdout=listed, check=True)
+        amounts("--every", every, stdout=listed, timeout=None)
     print(f"Amounts with --every {every} took {time.monotonic() - start:.1f} s.")
 
     sums = [[0] * (ROWS * COLUMNS)] * 3
@@ -104,13 +102,13 @@ def read_amounts(every):
 
 write_storm()
 
-refused = pack("0")
+refused = timed_pack("0")
 assert refused.returncode == 1 and not os.path.exists("packed")
 least = re.search(r"least possible is ([\d.]+) mm", refused.stderr)[1]
 
-assert pack("%.6f" % (float(least) - 1e-6)).returncode == 1 and not os.path.exists("packed")
+assert timed_pack("%.6f" % (float(least) - 1e-6)).returncode == 1 and not os.path.exists("packed")
 
-done = pack(least)
+done = timed_pack(least)
 assert done.returncode == 0
 for field, error in zip(FIELDS, check_file()):
     # The report rounds up to six places, and these floats are a hair off the exact decimals.
@@ -123,7 +121,6 @@ assert re.search(r"snow +independent +\S+ +\S+ +[1-9]", done.stdout)
 assert read_amounts(1) == read_amounts(24) == read_amounts(HOURS)
 
 # Running totals from the start have the errors that packing reported.
-command = [os.environ["PROGRAM"], *"amounts packed --running --rain rain --snow snow".split()]
-accuracy = subprocess.run(command, capture_output=True, text=True, check=True).stdout
+accuracy = amounts("--running", "--rain", "rain", "--snow", "snow", timeout=None)
 print(accuracy, end="")
 assert re.findall(r"worst error (\S+)", accuracy) == re.findall(r"together +([\d.]+)", done.stdout)
