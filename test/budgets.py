@@ -8,6 +8,7 @@ import math
 import os
 import random
 import re
+from dataclasses import dataclass
 from fractions import Fraction
 
 from rainpack import FIELDS, amounts, pack
@@ -22,6 +23,14 @@ KINDS = [
     (5, 1, 4, 10**9, 10**12),  # floods, on the coarsest steps and the largest codes
     (2, 2, 2, 1, 0),  # nothing at all
 ]
+
+
+@dataclass
+class Forecast:
+    rows: int
+    columns: int
+    numbers: list  # each hour's number
+    exact: list  # for each field, a grid of running totals for each hour
 
 
 def make_part(rng, locations, hours, grain, most):
@@ -47,6 +56,19 @@ def write_part(name, numbers, grids, columns):
                 print(*map(show, grid[start : start + columns]), file=file)
 
 
+def with_total(rain, snow):
+    return [rain, snow, [[r + s for r, s in zip(*grids)] for grids in zip(rain, snow)]]
+
+
+def write_forecast(rng, rows, columns, hours, grain, most):
+    """Makes up a forecast, writes it as the files rain and snow, and returns it."""
+    numbers = sorted(rng.sample(range(100), hours))
+    rain, snow = (make_part(rng, rows * columns, hours, grain, most) for _ in range(2))
+    write_part("rain", numbers, rain, columns)
+    write_part("snow", numbers, snow, columns)
+    return Forecast(rows, columns, numbers, with_total(rain, snow))
+
+
 def finest_step(grid, bits):
     wettest = max(grid)
     steps = (Fraction(2**doublings, 2**20) for doublings in range(99))
@@ -61,14 +83,15 @@ def round_alone(grid, bits):
     return round_to(grid, finest_step(grid, bits))
 
 
-def read_packed(bits, rows, columns, numbers, totals):
-    """Returns the decoded grids of each field."""
+def read_packed(forecast, bits):
+    """Checks the file's layout, steps and codes, and returns the decoded grids of each field."""
+    rows, columns, numbers = forecast.rows, forecast.columns, forecast.numbers
     with open("packed") as file:
         lines = iter(file.read().split("\n"))
     for line in f"bits {bits}", f"rows {rows}", f"columns {columns}", f"hours {len(numbers)}":
         assert next(lines) == line
     decoded = [[], [], []]
-    for number, total in zip(numbers, totals):
+    for number, total in zip(numbers, forecast.exact[2]):
         assert next(lines) == ""
         step_text = re.fullmatch(rf"hour {number} step (\d+(\.\d*[1-9])?)", next(lines))[1]
         step = Fraction(step_text)
@@ -110,7 +133,15 @@ def wrong_sums(decoded):
     return sum(rain + snow != total for rain, snow, total in zip(*map(cells, decoded)))
 
 
-def check_report(report, bits, rows, columns, exact, together):
+def check_promises(forecast, decoded):
+    """Rain plus snow is the total, no total decreases, and a dry hour stays dry."""
+    assert wrong_sums(decoded) == 0
+    for part in zip(forecast.exact, decoded):
+        assert all(d == 0 if e == 0 else d >= 0 for e, d in zip(*map(falls, part)))
+
+
+def check_report(forecast, bits, together, report):
+    rows, columns, exact = forecast.rows, forecast.columns, forecast.exact
     independent = [[round_alone(grid, bits) for grid in grids] for grids in exact]
     lines = report.splitlines()
     assert lines[0].startswith(f"Packed {len(exact[0])} grids of {rows} x {columns} in {bits} bit")
@@ -127,8 +158,20 @@ def show_exact(depth):
     return ("%d.%020d" % divmod(depth * 10**20, 10**20)).rstrip("0").rstrip(".")
 
 
-def check_amounts(options, periods, numbers, columns, exact, decoded):
-    """A period is a pair of positions in `numbers`, with -1 for the start."""
+def draw_requests(rng, numbers):
+    """Returns pairs of options and the periods that they ask for: each hour, and a running span.
+
+    A period is a pair of positions in `numbers`, with -1 for the start.
+    """
+    hourly = [(end - 1, end) for end in range(len(numbers))]
+    first, last = sorted(rng.sample(range(len(numbers)), 2))
+    running = [(first, end) for end in range(first + 1, last + 1)]
+    return [([], hourly), (["--from", numbers[first], "--to", numbers[last], "--running"], running)]
+
+
+def check_periods(forecast, decoded, options, periods):
+    """Checks the amounts that are listed with these options, and their accuracy."""
+    columns, numbers, exact = forecast.columns, forecast.numbers, forecast.exact
 
     def fallen(grids, begin, end):
         return grids[end] if begin < 0 else [b - a for a, b in zip(grids[begin], grids[end])]
@@ -174,63 +217,60 @@ def check_rounding_rules(places, numbers):
     assert list(map(sum, zip(*values))) == list(map(Fraction, span))
 
 
-def round_totals(decoded, places):
+def check_places(forecast, decoded, requests, places):
     unit = Fraction(1, 10**places)
     rain, snow = ([round_to(grid, unit) for grid in grids] for grids in decoded[:2])
-    return [rain, snow, [[r + s for r, s in zip(*grids)] for grids in zip(rain, snow)]]
+    rounded = with_total(rain, snow)
+    for options, periods in requests:
+        check_periods(forecast, rounded, [*options, "--places", places], periods)
+    check_rounding_rules(places, forecast.numbers)
 
 
-def check(rng, bits, rows, columns, hours, grain, most):
-    locations = rows * columns
-    numbers = sorted(rng.sample(range(100), hours))
-    exact = [make_part(rng, locations, hours, grain, most) for _ in range(2)]
-    exact.append([[r + s for r, s in zip(*grids)] for grids in zip(*exact)])
-    write_part("rain", numbers, exact[0], columns)
-    write_part("snow", numbers, exact[1], columns)
+def check_refusal(forecast, bits, off):
+    """A limit just under the worst error is refused. `off` has each cell's error, in each hour."""
+    rows, columns = forecast.rows, forecast.columns
+    refused = pack(bits, show(max(off) - MILLIONTH))
+    assert (refused.returncode, refused.stdout) == (1, "") and not os.path.exists("packed")
+    named = re.search(r"possible is (\S+) mm, at row (\d+), column (\d+)\.$", refused.stderr)
+    row, column = int(named[2]) - 1, int(named[3]) - 1
+    assert named[1] == show(max(off)) and 0 <= row < rows and 0 <= column < columns
+    assert max(off[row * columns + column :: rows * columns]) == max(off)
 
-    done = pack(bits, "2000000")
-    assert (done.returncode, done.stderr) == (0, ""), done
-    decoded = read_packed(bits, rows, columns, numbers, exact[2])
-    assert wrong_sums(decoded) == 0
-    for part in zip(exact, decoded):
-        assert all(d == 0 if e == 0 else d >= 0 for e, d in zip(*map(falls, part)))
-    check_report(done.stdout, bits, rows, columns, exact, decoded)
 
-    hourly = [(end - 1, end) for end in range(hours)]
-    check_amounts([], hourly, numbers, columns, exact, decoded)
-    first, last = sorted(rng.sample(range(hours), 2))
-    options = ["--from", numbers[first], "--to", numbers[last], "--running"]
-    running = [(first, end) for end in range(first + 1, last + 1)]
-    check_amounts(options, running, numbers, columns, exact, decoded)
-
-    places = bits % 7  # Each number of places meets both coarse steps and fine ones.
-    rounded = round_totals(decoded, places)
-    check_amounts(["--places", places], hourly, numbers, columns, exact, rounded)
-    check_amounts([*options, "--places", places], running, numbers, columns, exact, rounded)
-    check_rounding_rules(places, numbers)
-
-    # The file's worst error is the least limit that's met, and the limit changes nothing else.
-    off = [max(three) for three in zip(*map(errors, exact, decoded))]
-    least = show(max(off))
+def check_least_limit(forecast, bits, decoded, report):
+    """The file's worst error is the least limit that's met, and the limit changes nothing else."""
+    off = [max(three) for three in zip(*map(errors, forecast.exact, decoded))]
     os.remove("packed")
     if max(off) > 0:
-        refused = pack(bits, show(max(off) - MILLIONTH))
-        assert (refused.returncode, refused.stdout) == (1, "") and not os.path.exists("packed")
-        named = re.search(r"possible is (\S+) mm, at row (\d+), column (\d+)\.$", refused.stderr)
-        row, column = int(named[2]) - 1, int(named[3]) - 1
-        assert named[1] == least and 0 <= row < rows and 0 <= column < columns
-        assert max(off[row * columns + column :: locations]) == max(off)
-    assert pack(bits, least).stdout == done.stdout
-    assert read_packed(bits, rows, columns, numbers, exact[2]) == decoded
+        check_refusal(forecast, bits, off)
+    assert pack(bits, show(max(off))).stdout == report
+    assert read_packed(forecast, bits) == decoded
+
+
+def try_budget(rng, bits, kind):
+    print(f"{bits} bits, {kind}")
+    forecast = write_forecast(rng, *kind)
+    done = pack(bits, "2000000")
+    assert (done.returncode, done.stderr) == (0, ""), done
+
+    decoded = read_packed(forecast, bits)
+    check_promises(forecast, decoded)
+    check_report(forecast, bits, decoded, done.stdout)
+
+    requests = draw_requests(rng, forecast.numbers)
+    for options, periods in requests:
+        check_periods(forecast, decoded, options, periods)
+    # Each number of places meets both coarse steps and fine ones.
+    check_places(forecast, decoded, requests, places=bits % 7)
+
+    check_least_limit(forecast, bits, decoded, done.stdout)
 
 
 for budget in range(1, 33):
     for kind in KINDS:
-        print(f"{budget} bits, {kind}")
-        check(random.Random(f"{budget} {kind}"), budget, *kind)
+        try_budget(random.Random(f"{budget} {kind}"), budget, kind)
 
 # Large enough for counts in the thousands, and for errors whose sum in the program's own units
 # doesn't fit in 64 bits.
 for budget, kind in (4, (101, 103, 3, 1, 80 * 10**6)), (1, (23, 29, 8, 10**9, 10**12)):
-    print(f"{budget} bits, {kind}")
-    check(random.Random(budget), budget, *kind)
+    try_budget(random.Random(budget), budget, kind)
